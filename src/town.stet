@@ -53,3 +53,24 @@ pub fn Boat.next_call(self, turn: Turn) -> Call {
     later += 1
   }
 }
+
+pub type WalkingTurns = Int where it >= 1
+
+// A parcel, or a reply to one. `to` is a position in the town's boats.
+pub data Mail {
+  name: Text,
+  to: Size,
+  // For a reply, the position of the mail that it answers. It's collected when that's delivered.
+  answers: Size? = none,
+}
+
+pub data Town {
+  post_office: Landing,
+  // Each towpath is here twice, once for each direction.
+  towpaths: Map<(Landing, Landing), WalkingTurns>,
+  boats: List<Boat>,
+  mail: List<Mail>,
+}
+  where every at, item in mail {
+    item.to < boats.size and if item.answers is some(original) { original < at } else { true }
+  }

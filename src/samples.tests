@@ -1,0 +1,16 @@
+// Towns for the tests to share.
+import ./town { Boat, Mail, Town }
+
+// A and B are joined by a towpath, and C is an island that Otter shares with Heron on turn 3.
+//
+//     turn   0 1 2 3 4 5 6 7 8 9
+//     Heron  B A ~ C ~ B A ~ C ~
+//     Otter  C ~ D C ~ D C ~ D C
+pub fn island_town() -> Town {
+  Town {
+    post_office: 'A',
+    towpaths: Map.of_pairs([(('A', 'B'), 2), (('B', 'A'), 2)]),
+    boats: [Boat("Heron", "BA~C~"), Boat("Otter", "C~D")],
+    mail: [Mail { name: "Cake", to: 1 }, Mail { name: "Thanks", to: 0, answers: 0 }],
+  }
+}
