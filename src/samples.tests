@@ -1,4 +1,6 @@
 // Towns for the tests to share.
+import ./plan { Plan }
+import ./rules { Tile }
 import ./town { Boat, Mail, Town }
 
 // A and B are joined by a towpath, and C is an island that Otter shares with Heron on turn 3.
@@ -13,4 +15,13 @@ pub fn island_town() -> Town {
     boats: [Boat("Heron", "BA~C~"), Boat("Otter", "C~D")],
     mail: [Mail { name: "Cake", to: 1 }, Mail { name: "Thanks", to: 0, answers: 0 }],
   }
+}
+
+pub fn plan_of(town: Town, tiles: [Tile]) -> Plan {
+  var plan = Plan(town)
+  for tile in tiles {
+    plan = plan.followed_by(tile) else panic("{tile} can't be played")
+  }
+
+  plan
 }

@@ -1,0 +1,105 @@
+// A day's plan. Only this module can change one, so every plan in the game keeps the rules.
+import ./rules { Stop, Tile, first_stop, is_allowed, is_handover, is_step, step }
+import ./town { Town, Turn, is_moored }
+
+pub type Plan {
+  pub readonly town: Frozen<Town>,
+  pub readonly tiles: List<Tile>,
+  // A tile starts from the stop at its own position, and ends at the next.
+  pub readonly stops: List<Stop>,
+}
+  claim @stops.size == @tiles.size + 1
+  // It starts at the post office with a full bag, and each tile follows from the one before.
+  claim @stops[0].landing == @town.post_office and @stops[0].turn == 0
+  claim is_handover(@town.value, @town.mail.map(_ => false), @stops[0])
+  claim every at, tile in @tiles { is_step(@town.value, @stops[at], tile, @stops[at + 1]) }
+
+pub fn Plan.new(take town: Town) -> Plan {
+  claim identical(result.town.value, town) and result.tiles.is_empty()
+
+  start = first_stop(town)
+  Plan { town: Frozen.of(town), tiles: [], stops: [start] }
+}
+
+pub fn Plan.end(self) -> read Stop { @stops[@tiles.size] }
+
+pub fn Plan.is_finished(self) -> Bool { @end().is_finished() }
+
+// Returns the plan with one more tile, or none if that can't be played at its end.
+pub fn Plan.followed_by(self, tile: Tile) -> Plan? {
+  claim (result is not none) == is_allowed(@town.value, @end(), tile)
+  claim if result is some(longer) {
+    identical(longer.town, @town)
+      and longer.tiles == @tiles + [tile]
+      and is_step(@town.value, @end(), tile, longer.end())
+  }
+
+  next = try step(@town.value, @end(), tile)
+  Plan { town: @town, tiles: @tiles + [tile], stops: @stops + [next] }
+}
+
+pub fn Plan.first_tiles(self, count: Size) -> Plan {
+  require count <= @tiles.size
+  claim identical(result.town, @town) and result.tiles == @tiles[..count]
+
+  Plan { town: @town, tiles: @tiles[..count], stops: @stops[..count + 1] }
+}
+
+// Returns the position of the stop that the carrier is at on this turn, or else last left.
+pub fn Plan.stop_by(self, turn: Turn) -> Size {
+  claim result < @stops.size and @stops[result].turn <= turn
+  claim result == @tiles.size or turn < @stops[result + 1].turn
+
+  @stops.find_last_where(stop => stop.turn <= turn) else panic("a plan starts on turn 0")
+}
+
+// The carrier never steps onto a boat that isn't there.
+pub proof fn boards_only_in_person(plan: Plan, at: Size) {
+  require at < plan.tiles.size
+
+  claim if plan.tiles[at] is :board(boat) {
+    plan.town.boats[boat].landing_at(plan.stops[at].turn) == plan.stops[at].landing
+  }
+}
+
+// At this stop, the carrier shares a landing with the boat that this item is addressed to.
+pub spec fn meets_addressee(plan: Plan, at: Int, item: Int) -> Bool {
+  plan.stops.get(at) is some(stop)
+    and plan.town.mail.get(item) is some(mail)
+    and is_moored(plan.town.boats[mail.to], stop.landing, stop.turn)
+}
+
+pub spec fn is_delivered_by(plan: Plan, at: Int, item: Int) -> Bool {
+  plan.stops.get(at) is some(stop) and stop.delivered.get(item) == true
+}
+
+// Nothing counts as delivered until the carrier has met its addressee.
+pub proof fn delivers_only_in_person(plan: Plan, at: Size, item: Size) {
+  require is_delivered_by(plan, at, item)
+
+  claim any met in 0..=at {
+    meets_addressee(plan, met, item) and is_delivered_by(plan, met, item)
+  }
+
+  if at > 0 and is_delivered_by(plan, at - 1, item) {
+    delivers_only_in_person(plan, at - 1, item)
+  } else {
+    prove meets_addressee(plan, at, item)
+  }
+}
+
+// No reply is delivered until the carrier has met its writer, and given them what it answers.
+pub proof fn collects_before_delivering(plan: Plan, at: Size, reply: Size, original: Size) {
+  require is_delivered_by(plan, at, reply)
+  require plan.town.mail.get(reply) is some(mail) and mail.answers == original
+
+  claim any met in 0..=at {
+    meets_addressee(plan, met, original) and is_delivered_by(plan, met, original)
+  }
+
+  if at > 0 and is_delivered_by(plan, at - 1, reply) {
+    collects_before_delivering(plan, at - 1, reply, original)
+  } else {
+    delivers_only_in_person(plan, at, original)
+  }
+}
