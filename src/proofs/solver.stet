@@ -1,0 +1,65 @@
+// Why the search misses no plan.
+part of solver
+
+// Each plan that has been found is `start` with more tiles, and ends at its own stop.
+spec fn continues(start: Plan, reached: Reached) -> Bool {
+  every stop, plan in reached {
+    plan.end() == stop and identical(plan.town, start.town) and start.tiles.is_prefix_of(plan.tiles)
+  }
+}
+
+// Every stop that's one tile on from this one has been reached.
+spec fn is_explored(town: Town, reached: Reached, from: Stop) -> Bool {
+  every tile: Tile {
+    every to: Stop {
+      if is_step(town, from, tile, to) { reached.has(to) }
+    }
+  }
+}
+
+spec fn is_explored_before(town: Town, reached: Reached, turn: Int) -> Bool {
+  every stop, _ in reached {
+    if stop.turn < turn { not stop.is_finished() and is_explored(town, reached, stop) }
+  }
+}
+
+proof fn step_has_one_end(town: Town, from: Stop, tile: Tile, a: Stop, b: Stop) {
+  require is_step(town, from, tile, a) and is_step(town, from, tile, b)
+  claim a == b
+
+  prove a.turn == b.turn and a.landing == b.landing
+  prove every item in 0..town.mail.size { a.delivered[item] == b.delivered[item] } by {
+    handovers_agree(town, from.delivered, a, b, item)
+  }
+}
+
+proof fn handovers_agree(town: Town, before: [Bool], a: Stop, b: Stop, item: Int) {
+  require is_handover(town, before, a) and is_handover(town, before, b)
+  require a.turn == b.turn and a.landing == b.landing and 0 <= item < town.mail.size
+  claim a.delivered[item] == b.delivered[item]
+  decreases item
+
+  if town.mail[item].answers is some(original) { handovers_agree(town, before, a, b, original) }
+}
+
+// A plan that's at a reached stop can't leave them before `turn`, and none of those is finished.
+proof fn stays_unfinished(plan: Plan, at: Int, reached: Reached, turn: Int) {
+  require 0 <= at < plan.stops.size and is_explored_before(plan.town.value, reached, turn)
+  require plan.stops[at].turn >= turn or reached.has(plan.stops[at])
+  claim plan.end().turn >= turn or not plan.is_finished()
+  decreases plan.stops.size - at
+
+  if at < plan.tiles.size {
+    prove is_step(plan.town.value, plan.stops[at], plan.tiles[at], plan.stops[at + 1])
+    stays_unfinished(plan, at + 1, reached, turn)
+  }
+}
+
+proof fn none_finish_before(start: Plan, reached: Reached, turn: Int) {
+  require reached.has(start.end()) and is_explored_before(start.town.value, reached, turn)
+  claim every other: Plan {
+    if finishes_from(start, other) { other.end().turn >= turn }
+  } by {
+    if other.stops.find(start.end()) is some(at) { stays_unfinished(other, at, reached, turn) }
+  }
+}
