@@ -1,0 +1,76 @@
+// Checks the solver and the rules against a plain model, written from the spec's words. The model
+// has no tiles or stops, and calls nothing of theirs.
+import random
+import ./plan { Plan }
+import ./solver { fastest_finish }
+import ./town { Boat, Mail, Town }
+
+const last_turn = 9
+
+data Sketch { loops: List<Text>, paths: List<(Char, Char, Int)>, mail: List<Mail> }
+
+fn random_sketch(seed: u64) -> Sketch {
+  var rng = random.new(seed), sketch = Sketch { loops: [], paths: [], mail: [] }
+  for _ in 0..3 {
+    var posted = "{Char("ABCD"[rng.below(4)])}"
+    for _ in 0..rng.below(5) { posted.push_char(Char("ABCD~~"[rng.below(6)])) }
+    sketch.loops.push(if rng.below(3) == 0 { "~{posted}" } else { posted })
+  }
+
+  for (from, to) in [('A', 'B'), ('B', 'C'), ('A', 'D')] {
+    turns = rng.below(4)
+    if turns > 0 { sketch.paths.extend([(from, to, turns), (to, from, turns)]) }
+  }
+
+  for at in 0..=rng.below(4) {
+    answers: Size? = if at > 0 and rng.below(2) == 0 { rng.below(at) } else { none }
+    sketch.mail.push(Mail { name: "", to: rng.below(3), answers })
+  }
+
+  sketch
+}
+
+fn Sketch.mark(self, boat: Int, turn: Int) -> Char { Char(@loops[boat][turn % @loops[boat].size]) }
+
+// Tries everything, and returns the turn on which the bag can first be empty.
+fn Sketch.earliest(self, here: Char, turn: Int, take bag: List<Int>) -> Int? {
+  if turn > last_turn { return none }
+  while bag.find_where(item => @mark(@mail[item].to, turn) == here) is some(at) {
+    given = bag.remove(at)
+    for item, mail in @mail {
+      if mail.answers is some(original) and original == given { bag.push(item) }
+    }
+  }
+
+  if bag.is_empty() { return turn }
+  var moves: List<(Char, Int)> = [(here, 1)]
+  for (from, to, turns) in @paths {
+    if from == here { moves.push((to, turns)) }
+  }
+
+  for boat in 0..@loops.size {
+    if @mark(boat, turn) != here { continue }
+    var turns = 1
+    while @mark(boat, turn + turns) == '~' { turns += 1 }
+    moves.push_unique((@mark(boat, turn + turns), turns))
+  }
+
+  moves.filter_map(((to, turns)) => @earliest(to, turn + turns, bag)).min()
+}
+
+test "the solver's finish is the model's, in random towns" (seed: u64) {
+  sketch = random_sketch(seed)
+  town = Town {
+    post_office: 'A',
+    towpaths: Map.of(sketch.paths, ((from, to, turns)) => ((from, to), turns)),
+    boats: sketch.loops.map(posted => Boat("", posted)),
+    mail: sketch.mail,
+  }
+
+  var parcels = List<Int>()
+  for item, mail in sketch.mail {
+    if mail.answers is none { parcels.push(item) }
+  }
+
+  expect fastest_finish(Plan(town), last_turn)?.end().turn == sketch.earliest('A', 0, parcels)
+}
