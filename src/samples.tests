@@ -1,6 +1,6 @@
 // Towns for the tests to share.
 import ./plan { Plan }
-import ./rules { Tile }
+import ./rules { Tile, choices }
 import ./town { Boat, Mail, Town }
 
 // A and B are joined by a towpath, and C is an island that Otter shares with Heron on turn 3.
@@ -21,6 +21,17 @@ pub fn plan_of(town: Town, tiles: [Tile]) -> Plan {
   var plan = Plan(town)
   for tile in tiles {
     plan = plan.followed_by(tile) else panic("{tile} can't be played")
+  }
+
+  plan
+}
+
+// Adds a tile for each pick, out of those that can be played, until the round is finished.
+pub fn wander(take plan: Plan, picks: [u8]) -> Plan {
+  for pick in picks {
+    if plan.is_finished() { break }
+    tiles = choices(plan.town.value, plan.end())
+    plan = plan.followed_by(tiles[Int(pick) % tiles.size]) else panic("a choice was refused")
   }
 
   plan

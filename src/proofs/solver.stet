@@ -63,3 +63,25 @@ proof fn none_finish_before(start: Plan, reached: Reached, turn: Int) {
     if other.stops.find(start.end()) is some(at) { stays_unfinished(other, at, reached, turn) }
   }
 }
+
+// So the fastest finish of a blank plan is the fastest of all.
+pub proof fn every_plan_starts_blank(blank: Plan) {
+  require blank.tiles.is_empty()
+  claim every other: Plan {
+    if identical(other.town, blank.town) { other.stops.has(blank.end()) }
+  } by {
+    prove every item in 0..blank.town.mail.size {
+      other.stops[0].delivered[item] == blank.end().delivered[item]
+    } by {
+      handovers_agree(
+        blank.town.value,
+        blank.town.mail.map(_ => false),
+        other.stops[0],
+        blank.end(),
+        item,
+      )
+    }
+
+    prove other.stops[0] == blank.end()
+  }
+}

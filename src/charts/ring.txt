@@ -1,0 +1,14 @@
+  ^^             ^
+         abbey              bakery        ^^
+          A ..................B           ^
+      ~~~~~~~~~~~~~~~~~~~~~~~~~~~~~~~~~~~~~~
+      ~~~~~~~~~~       ^                  ~~
+      ~~~~~~    ^                chapel   ~~
+~~~~~~~~                      ..........C ~~
+      ~~     ^ ^     ^^       ..          ~~
+      ~~            ............    ^^    ~~~~~~~~
+      ~~   dovecote D                     ~~
+      ~~~~~~~~~~~~~~~~~~~~~~~~~~~~~~~~~~~~~~
+  ^^    E     ^                              ^^
+       elms   ^ ^                      ^^
+   ^               ^           ^          ^^

@@ -1,0 +1,36 @@
+// One puzzle, with the target that the player's round is compared with.
+import ./chart { Chart }
+import ./plan { Plan }
+import ./puzzles { Puzzle }
+import ./solver { fastest_finish }
+import ./town { Town, Turn }
+
+// A puzzle that takes longer than this is a mistake in its design, which the tests would show.
+const longest_target = 60
+
+pub type Level {
+  pub readonly title: Text,
+  pub readonly story: Text,
+  pub readonly chart: Chart,
+  pub readonly best: Plan,
+}
+  // The best round delivers everything, and no round of the same town finishes sooner.
+  claim @best.is_finished()
+  claim every other: Plan {
+    if identical(other.town, @best.town) and other.is_finished() {
+      other.end().turn >= @best.end().turn
+    }
+  }
+
+pub fn Level.new(puzzle: Puzzle) -> Level {
+  chart = Chart(puzzle.drawing)
+  towpaths = chart.walking_turns()
+  blank = Plan(Town { post_office: 'A', towpaths, boats: puzzle.boats, mail: puzzle.mail })
+  best = fastest_finish(blank, longest_target) else panic("{puzzle.title} can't be finished")
+  proof solver.every_plan_starts_blank(blank)
+  Level { title: puzzle.title, story: puzzle.story, chart, best }
+}
+
+pub fn Level.target(self) -> Turn { @best.end().turn }
+
+pub fn Level.blank_plan(self) -> Plan { @best.first_tiles(0) }
