@@ -26,16 +26,17 @@ pub fn Plan.end(self) -> read Stop { @stops[@tiles.size] }
 pub fn Plan.is_finished(self) -> Bool { @end().is_finished() }
 
 // Returns the plan with one more tile, or none if that can't be played at its end.
-pub fn Plan.followed_by(self, tile: Tile) -> Plan? {
-  claim (result is not none) == is_allowed(@town.value, @end(), tile)
+pub fn Plan.followed_by(take self, tile: Tile) -> Plan? {
+  claim (result is not none) == is_allowed((old self).town.value, (old self).end(), tile)
   claim if result is some(longer) {
-    identical(longer.town, @town)
-      and longer.tiles == @tiles + [tile]
-      and is_step(@town.value, @end(), tile, longer.end())
+    identical(longer.town, old @town)
+      and longer.tiles == old @tiles + [tile]
+      and is_step(longer.town.value, (old self).end(), tile, longer.end())
   }
 
   next = try step(@town.value, @end(), tile)
-  Plan { town: @town, tiles: @tiles + [tile], stops: @stops + [next] }
+  Plan { town, tiles, stops } = take self
+  Plan { town, tiles: tiles + [tile], stops: stops + [next] }
 }
 
 pub fn Plan.first_tiles(self, count: Size) -> Plan {
