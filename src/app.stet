@@ -1,6 +1,11 @@
 // The state of the game. This module knows nothing about the screen.
-import ./town { Boat, Turn }
+import ./desk { Desk }
+import ./level { Level }
+import ./puzzles { puzzles }
 
-pub data App { boat: Boat, cursor: Turn = 0 }
+pub data App { level: Level, desk: Desk }
 
-pub fn App.new() -> App { App { boat: Boat("Heron", "AA~B~") } }
+pub fn App.new() -> App {
+  level = Level(puzzles[0])
+  App { desk: Desk(level.blank_plan()), level }
+}

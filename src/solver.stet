@@ -96,7 +96,7 @@ fn explore(start: Plan, edit reached: Reached, from: Stop) {
       }
     }
 
-    longer = plan.followed_by(tile) else panic("a choice can always be played")
+    longer = (copy plan).followed_by(tile) else panic("a choice can always be played")
     prove every to: Stop {
       if is_step(start.town.value, from, tile, to) { to == longer.end() }
     } by {
