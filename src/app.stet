@@ -2,10 +2,27 @@
 import ./desk { Desk }
 import ./level { Level }
 import ./puzzles { puzzles }
+import ./rules { Tile }
+import ./words
 
-pub data App { level: Level, desk: Desk }
+pub data App {
+  level: Level,
+  desk: Desk,
+  // Why the last key did nothing.
+  notice: Text? = none,
+}
 
 pub fn App.new() -> App {
   level = Level(puzzles[0])
   App { desk: Desk(level.blank_plan()), level }
+}
+
+pub fn App.place(edit self, tile: Tile) {
+  @notice = none
+  @desk.place(tile) catch why { @notice = words.refusal(@level, @desk.here(), tile, why) }
+}
+
+pub fn App.edit_desk(edit self, change: fn(edit Desk)) {
+  @notice = none
+  change(edit @desk)
 }

@@ -54,6 +54,16 @@ pub fn Plan.stop_by(self, turn: Turn) -> Size {
   @stops.find_last_where(stop => stop.turn <= turn) else panic("a plan starts on turn 0")
 }
 
+// Returns the positions of the mail that's delivered at this stop.
+pub fn Plan.handed_over_at(self, at: Size) -> List<Size> {
+  var items = List<Size>()
+  for item, is_delivered in @stops[at].delivered {
+    if is_delivered and (at == 0 or not @stops[at - 1].delivered[item]) { items.push(item) }
+  }
+
+  items
+}
+
 // The carrier never steps onto a boat that isn't there.
 pub proof fn boards_only_in_person(plan: Plan, at: Size) {
   require at < plan.tiles.size

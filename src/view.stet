@@ -1,15 +1,81 @@
 // What the screen shows, and what each key does.
 import extra/term_ui as ui
+import extra/tui { Frame, Run }
 import ./app { App }
-import ./scene { Scene, ticks_per_turn }
-import ./screen/map
+import ./scene { ticks_per_turn }
+import ./screen/board { board_columns, board_rows }
+import ./screen/look { muted, run, strong, warning }
+
+const planning_keys = [
+  "letter:walk|space:wait|digit:board|←→:time cursor|Enter:play the round",
+  "Backspace:take back|u:undo|x:clear|q:quit",
+]
 
 pub fn show(edit app: App) {
-  scene = Scene(app.level.chart, app.desk.plan, app.desk.cursor * ticks_per_turn)
-  ui.label("Turn {app.desk.cursor}")
-  ui.canvas((edit frame) => frame.put_frame(0, 0, map.draw(app.level.chart, scene)))
-  if ui.is_pressed(:left, help: "earlier") { app.desk.move_cursor(-1) }
-  if ui.is_pressed(:right, help: "later") { app.desk.move_cursor(1) }
-  if ui.is_pressed(:char('q'), help: "quit") { ui.quit() }
-  ui.key_help()
+  planning(edit app)
+  if is_typed('q') { ui.quit() }
+}
+
+// Landings are shown in capitals, so a letter works in either case.
+fn is_typed(letter: Char) -> Bool {
+  ui.is_pressed(:char(letter.lower_ascii())) or ui.is_pressed(:char(letter.upper_ascii()))
+}
+
+fn planning(edit app: App) {
+  for landing in app.level.chart.landings.keys() {
+    if is_typed(landing) { app.place(:walk(landing)) }
+  }
+
+  for boat in 0..app.level.best.town.boats.size {
+    if ui.is_pressed(:char(Char("123456789"[boat]))) { app.place(:board(boat)) }
+  }
+
+  if ui.is_pressed(:char(' ')) or is_typed('w') { app.place(:wait) }
+  if ui.is_pressed(:left) { app.edit_desk((edit desk) => desk.move_cursor(-1)) }
+  if ui.is_pressed(:right) { app.edit_desk((edit desk) => desk.move_cursor(1)) }
+  if ui.is_pressed(:home) { app.edit_desk((edit desk) => desk.cursor = 0) }
+  if ui.is_pressed(:end) {
+    app.edit_desk((edit desk) => desk.cursor = desk.plan.end().turn)
+  }
+
+  if ui.is_pressed(:backspace) { app.edit_desk((edit desk) => desk.remove_last_tile()) }
+  if is_typed('u') { app.edit_desk((edit desk) => desk.undo()) }
+  if is_typed('x') { app.edit_desk((edit desk) => desk.clear()) }
+
+  page(
+    planning_keys,
+    () => board.draw(app.level, app.desk.plan, app.desk.cursor * ticks_per_turn, advice(app)),
+  )
+}
+
+fn advice(app: App) -> Run {
+  if app.notice is some(notice) { run(notice, warning) } else { run(app.level.story) }
+}
+
+// Shows a frame in the middle of the terminal, with its keys on the last rows. A row of keys is
+// written as "key:meaning|key:meaning".
+fn page(keys: [Str], draw: fn() -> Frame) {
+  ui.with_size((columns, rows) => {
+    if columns < board_columns or rows < board_rows {
+      return ui.text(
+        "Please make the terminal at least {board_columns} by {board_rows}, or press q to quit."
+      )
+    }
+
+    ui.canvas((edit screen) => {
+      var frame = draw()
+      for at, row in keys {
+        frame.put_row(0, board_rows - keys.size + at, key_hints(row))
+      }
+
+      screen.put_frame((columns - board_columns) / 2, (rows - board_rows) / 2, frame)
+    })
+  })
+}
+
+fn key_hints(row: Str) -> List<Run> {
+  row.split('|').list().flat_map(hint => {
+    (key, some(meaning)) = hint.cut(':') else panic("{hint} has no meaning")
+    [run(key, strong), run(" {meaning}   ", muted)]
+  })
 }

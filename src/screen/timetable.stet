@@ -1,0 +1,90 @@
+// Draws the posted loops and the day's plan, with a column for each turn.
+import extra/tui { Frame, Style }
+import /src/plan { Plan }
+import /src/rules { Tile }
+import /src/town { Turn }
+import ./look { boat_style, carrier_style, ink, landing_style, muted, sand, strong }
+
+const label_columns = 11
+const turn_columns = 3
+const turns_shown = 23
+const turns_shown_ahead = 8
+
+const timetable_columns = label_columns + turns_shown * turn_columns
+
+pub fn draw(plan: Plan, cursor: Turn) -> Frame {
+  boats = plan.town.boats
+  first = max(cursor + turns_shown_ahead + 1 - turns_shown, 0)
+  var grid = Frame.new((turns_shown * turn_columns, boats.size + 2))
+  for turn in first..first + turns_shown {
+    draw_turn(edit grid, (turn - first) * turn_columns, plan, turn, turn == cursor)
+  }
+
+  draw_tiles(edit grid, plan, first)
+
+  var frame = Frame.new((timetable_columns, grid.rows))
+  frame.put_frame(label_columns, 0, grid)
+  frame.put(0, 0, "Turn {cursor}", strong)
+  for at, boat in boats {
+    put_label(edit frame, at + 1, "{at + 1} {boat.name}", boat_style(at))
+  }
+
+  put_label(edit frame, boats.size + 1, "@ Plan", carrier_style)
+  frame
+}
+
+fn put_label(edit frame: Frame, row: Int, text: Str, style: Style) {
+  frame.put(0, row, text.pad_end(label_columns - 1), style)
+}
+
+fn draw_turn(edit grid: Frame, column: Int, plan: Plan, turn: Turn, is_cursor: Bool) {
+  // There's room for two digits. The label has the cursor's turn in full.
+  grid.put(column, 0, "{turn % 100} ".pad_start(turn_columns), Style {
+    dim: not is_cursor,
+    reverse: is_cursor,
+  })
+
+  for at, boat in plan.town.boats {
+    lap_mark = if turn % boat.circuit.size == 0 { "│" } else { " " }
+    check = if delivers_to(plan, at, turn) { "✓" } else { " " }
+    grid.put(column, at + 1, "{lap_mark}~ ", Style { ..muted, reverse: is_cursor })
+    if boat.landing_at(turn) is some(landing) {
+      style = if check == " " { Style { ..strong, reverse: is_cursor } } else { boat_style(at) }
+      grid.put(column + 1, at + 1, "{landing}{check}", style)
+    }
+  }
+}
+
+fn delivers_to(plan: Plan, boat: Size, turn: Turn) -> Bool {
+  at = plan.stop_by(turn)
+  plan.stops[at].turn == turn
+    and plan.handed_over_at(at).any(item => plan.town.mail[item].to == boat)
+}
+
+// Each stop is its landing's letter, and each tile fills the gap between two of them.
+fn draw_tiles(edit grid: Frame, plan: Plan, first: Turn) {
+  row = grid.rows - 1
+  for at in plan.stop_by(first)..=plan.stop_by(first + turns_shown) {
+    stop = plan.stops[at]
+    column = (stop.turn - first) * turn_columns + 1
+    grid.put(column, row, "{stop.landing}", landing_style)
+    tile = plan.tiles.get(at) else continue
+    width = (plan.stops[at + 1].turn - stop.turn) * turn_columns - 1
+    (long, short, style) = face(tile)
+    grid.put(
+      column + 1,
+      row,
+      (if long.char_count() <= width { long } else { short }).pad_end(width),
+      style,
+    )
+  }
+}
+
+// What a tile says, what it says when it's one turn wide, and its colors.
+fn face(tile: Tile) -> (Text, Text, Style) {
+  match tile {
+    :wait => ("wait", "zz", Style { color: ink, background: :numbered(247) })
+    :walk(_) => ("walk»", "»»", Style { color: ink, background: sand })
+    :board(boat) => ("on {boat + 1}►", "{boat + 1}►", boat_style(boat))
+  }
+}
