@@ -1,10 +1,13 @@
 // Lays out the screen on which a puzzle is played.
 import extra/tui { Frame, Run }
+import /src/chart { chart_columns }
 import /src/level { Level }
 import /src/plan { Plan }
+import /src/rules { Stop }
 import /src/scene { Scene, Tick, ticks_per_turn }
-import ./look { run, strong }
+import ./look { Row, run, strong }
 import ./map
+import ./sidebar
 import ./timetable
 
 pub const board_columns = 80
@@ -19,7 +22,18 @@ pub fn draw(level: Level, plan: Plan, tick: Tick, message: Run) -> Frame {
   target = "Target: turn {level.target()}"
   frame.put_row(board_columns - target.size, 0, [run(target)])
   frame.put_frame(0, 1, map.draw(level.chart, Scene(level.chart, plan, tick)))
-  frame.put_frame(0, timetable_row, timetable.draw(plan, tick / ticks_per_turn))
+
+  turn = tick / ticks_per_turn
+  for at, row in side_rows(level, plan.stops[plan.stop_by(turn)]) {
+    frame.put_row(chart_columns + 2, at + 1, row)
+  }
+
+  frame.put_frame(0, timetable_row, timetable.draw(plan, turn))
   frame.put_row(0, message_row, [message])
   frame
+}
+
+fn side_rows(level: Level, stop: Stop) -> List<Row> {
+  town = level.best.town.value
+  sidebar.mailbag(town, stop) + [Row()] + sidebar.tile_rack(level.chart, town, stop)
 }

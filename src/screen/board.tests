@@ -1,0 +1,15 @@
+import /src/puzzles { puzzles }
+import /src/rules { Stop }
+
+test "the sidebar has room for every tile, wherever the boats are" {
+  level = Level(puzzles[each(0..puzzles.size)])
+  town = level.best.town.value
+  var period = 1
+  for boat in town.boats { period *= boat.circuit.size / period.gcd(boat.circuit.size) }
+  for turn in 0..period {
+    for landing, _ in level.chart.landings {
+      stop = Stop { ..level.best.stops[0], landing, turn }
+      expect side_rows(level, stop).size < timetable_row
+    }
+  }
+}
