@@ -1,11 +1,15 @@
 // The state of the game. This module knows nothing about the screen.
 import ./desk { Desk }
 import ./level { Level }
+import ./playback { Playback }
 import ./puzzles { puzzles }
 import ./rules { Tile }
 import ./words
 
+pub type Screen = planning | playing(Playback)
+
 pub data App {
+  screen: Screen = :planning,
   level: Level,
   desk: Desk,
   // Why the last key did nothing.
@@ -25,4 +29,13 @@ pub fn App.place(edit self, tile: Tile) {
 pub fn App.edit_desk(edit self, change: fn(edit Desk)) {
   @notice = none
   change(edit @desk)
+}
+
+pub fn App.play_round(edit self) {
+  @notice = none
+  @screen = :playing(Playback(@desk.plan))
+}
+
+pub fn App.advance_playback(edit self) {
+  if edit @screen is :playing(playback) and not playback.advance() { @screen = :planning }
 }

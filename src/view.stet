@@ -2,9 +2,11 @@
 import extra/term_ui as ui
 import extra/tui { Frame, Run }
 import ./app { App }
+import ./playback { Playback, beat }
 import ./scene { ticks_per_turn }
 import ./screen/board { board_columns, board_rows }
-import ./screen/look { muted, run, strong, warning }
+import ./screen/look { muted, run, strong, success, warning }
+import ./words
 
 const planning_keys = [
   "letter:walk|space:wait|digit:board|←→:time cursor|Enter:play the round",
@@ -12,7 +14,11 @@ const planning_keys = [
 ]
 
 pub fn show(edit app: App) {
-  planning(edit app)
+  match app.screen {
+    :planning => planning(edit app)
+    :playing(playback) => playing(edit app, playback)
+  }
+
   if is_typed('q') { ui.quit() }
 }
 
@@ -41,6 +47,7 @@ fn planning(edit app: App) {
   if ui.is_pressed(:backspace) { app.edit_desk((edit desk) => desk.remove_last_tile()) }
   if is_typed('u') { app.edit_desk((edit desk) => desk.undo()) }
   if is_typed('x') { app.edit_desk((edit desk) => desk.clear()) }
+  if ui.is_pressed(:enter) { app.play_round() }
 
   page(
     planning_keys,
@@ -49,7 +56,20 @@ fn planning(edit app: App) {
 }
 
 fn advice(app: App) -> Run {
-  if app.notice is some(notice) { run(notice, warning) } else { run(app.level.story) }
+  if app.notice is some(notice) { return run(notice, warning) }
+  if app.desk.plan.is_finished() { run(words.ready, success) } else { run(app.level.story) }
+}
+
+fn playing(edit app: App, playback: Playback) {
+  page(["Enter:skip|Esc:back to the plan|q:quit"], () => {
+    at = playback.plan.stop_by(playback.tick / ticks_per_turn)
+    commentary = words.commentary(app.level, playback.plan, at)
+    board.draw(app.level, playback.plan, playback.tick, run(commentary, strong))
+  })
+
+  if ui.every("playback", beat) { app.advance_playback() }
+  if ui.is_pressed(:enter) { app.screen = :planning }
+  if ui.is_pressed(:escape) { app.screen = :planning }
 }
 
 // Shows a frame in the middle of the terminal, with its keys on the last rows. A row of keys is

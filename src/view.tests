@@ -1,11 +1,26 @@
 // A Session runs the view with no terminal.
 
+type Player { app: App = App.new(), session: ui.Session = ui.Session.new((80, 24)) }
+
 // Returns the text on the screen after these keys are typed.
+fn Player.press(edit self, keys: Str) -> Text {
+  @session.send_keys(keys, uses_alt: false)
+  edit app = @app
+  @session.render((edit provider) => with ui.View = edit provider { show(edit app) }).text()
+}
+
+fn Player.watch(edit self, beats: Int) -> Text {
+  for _ in 0..beats {
+    @session.advance(beat)
+    _ = @press("")
+  }
+
+  @press("")
+}
+
 fn screen_after(keys: Str) -> Text {
-  var app = App.new(), session = ui.Session.new((80, 24))
-  session.send_keys(keys)
-  frame = session.render((edit provider) => with ui.View = edit provider { show(edit app) })
-  frame.text()
+  var player = Player {}
+  player.press(keys)
 }
 
 test "the map shows where everyone will be at the time cursor" {
@@ -35,4 +50,17 @@ test "tiles can be taken back, cleared and restored" {
 test "Home and End go to the ends of the plan" {
   expect screen_after("b1\x1b[H ") == screen_after(" ")
   expect screen_after("b1\x1b[H\x1b[F") == screen_after("b1")
+}
+
+test "the round plays out as it was planned" {
+  var player = Player {}
+  expect player.press("b1w\r").contains("You take the towpath to the Bakery.")
+  expect player.watch(16).contains("Seeds delivered to Heron.")
+  expect player.watch(24).contains("~1@")
+  expect player.watch(8).contains("You wait at the Chapel.")
+  expect player.watch(8).contains("2 of 2 delivered")
+}
+
+test "keys don't change the plan while it plays" {
+  expect screen_after("b\r1wxu\x7f\x1b") == screen_after("b")
 }

@@ -1,12 +1,14 @@
 // What the game says to the player.
 import ./desk { Refusal }
 import ./level { Level }
+import ./plan { Plan }
 import ./rules { Stop, Tile }
+import ./town { Town }
+
+pub const ready = "Everything is delivered. Press Enter to play the round."
 
 pub fn refusal(level: Level, here: Stop, tile: Tile, why: Refusal) -> Text {
-  if why is :already_finished {
-    return "Everything is delivered. Press Enter to play the round."
-  }
+  if why is :already_finished { return ready }
 
   landing = level.chart.name(here.landing)
   match tile {
@@ -16,4 +18,25 @@ pub fn refusal(level: Level, here: Stop, tile: Tile, why: Refusal) -> Text {
       "{level.best.town.boats[boat].name} isn't at the {landing} with you on turn {here.turn}."
     :wait => panic("waiting is always allowed")
   }
+}
+
+// Tells what happens at this stop of a round that's playing.
+pub fn commentary(level: Level, plan: Plan, at: Size) -> Text {
+  handed_over = plan.handed_over_at(at)
+  if not handed_over.is_empty() { return handovers(plan.town.value, handed_over) }
+  here = level.chart.name(plan.stops[at].landing)
+  tile = plan.tiles.get(at) else return "The plan ends at the {here}."
+  there = level.chart.name(plan.stops[at + 1].landing)
+  match tile {
+    :wait => "You wait at the {here}."
+    :walk(_) => "You take the towpath to the {there}."
+    :board(boat) => "You ride {plan.town.boats[boat].name} to the {there}."
+  }
+}
+
+fn handovers(town: Town, items: [Size]) -> Text {
+  [item] = items else return "Delivered: {items.map(at => town.mail[at].name).join(", ")}."
+  given = "{town.mail[item].name} delivered to {town.boats[town.mail[item].to].name}"
+  reply = town.mail.first_where(mail => mail.answers == item) else return "{given}."
+  "{given}, who hands you a reply for {town.boats[reply.to].name}: {reply.name}."
 }
