@@ -6,7 +6,7 @@ import ./puzzles { puzzles }
 import ./rules { Tile }
 import ./words
 
-pub type Screen = planning | playing(Playback)
+pub type Screen = planning | playing(Playback) | outcome(review: Text)
 
 pub data App {
   screen: Screen = :planning,
@@ -37,5 +37,10 @@ pub fn App.play_round(edit self) {
 }
 
 pub fn App.advance_playback(edit self) {
-  if edit @screen is :playing(playback) and not playback.advance() { @screen = :planning }
+  if edit @screen is :playing(playback) and not playback.advance() { @show_outcome() }
 }
+
+pub fn App.play_fastest(edit self) { @screen = :playing(Playback(@level.best)) }
+
+// This is always about the player's own plan, even after they've watched the fastest.
+pub fn App.show_outcome(edit self) { @screen = :outcome(words.review(@level, @desk.plan)) }

@@ -1,12 +1,16 @@
 // What the screen shows, and what each key does.
 import extra/term_ui as ui
-import extra/tui { Frame, Run }
+import extra/tui { Frame, Run, Style }
 import ./app { App }
 import ./playback { Playback, beat }
 import ./scene { ticks_per_turn }
 import ./screen/board { board_columns, board_rows }
 import ./screen/look { muted, run, strong, success, warning }
+import ./town { Turn }
+import ./verdict { judge }
 import ./words
+
+const race_bar_columns = 30
 
 const planning_keys = [
   "letter:walk|space:wait|digit:board|←→:time cursor|Enter:play the round",
@@ -17,6 +21,7 @@ pub fn show(edit app: App) {
   match app.screen {
     :planning => planning(edit app)
     :playing(playback) => playing(edit app, playback)
+    :outcome(review) => outcome(edit app, review)
   }
 
   if is_typed('q') { ui.quit() }
@@ -68,8 +73,39 @@ fn playing(edit app: App, playback: Playback) {
   })
 
   if ui.every("playback", beat) { app.advance_playback() }
-  if ui.is_pressed(:enter) { app.screen = :planning }
+  if ui.is_pressed(:enter) { app.show_outcome() }
   if ui.is_pressed(:escape) { app.screen = :planning }
+}
+
+fn outcome(edit app: App, review: Str) {
+  finish = app.desk.plan.end().turn
+  target = app.level.target()
+  verdict = judge(app.level, app.desk.plan)
+  page([], () => board.draw(app.level, app.desk.plan, finish * ticks_per_turn, run("")))
+  ui.dialog("outcome", words.headline(verdict), width: :fixed(66), gap: 1, () => {
+    if verdict is not :unfinished {
+      ui.column(() => {
+        race_bar(
+          "Your round",
+          finish,
+          finish,
+          if verdict is :on_target { success } else { warning },
+        )
+        race_bar("Earliest possible", target, finish, success)
+      })
+    }
+
+    ui.text(review)
+    ui.styled_text(key_hints("Enter:back to the plan|s:show the fastest"))
+    if ui.is_pressed(:enter) or ui.is_pressed(:escape) { app.screen = :planning }
+    if is_typed('s') { app.play_fastest() }
+    if is_typed('q') { ui.quit() }
+  })
+}
+
+fn race_bar(name: Str, finish: Turn, longest: Turn, style: Style) {
+  bar = "━".repeat((finish * race_bar_columns).ceil_div(longest))
+  ui.styled_text([run(name.pad_end(19)), run(bar, style), run(" turn {finish}", strong)])
 }
 
 // Shows a frame in the middle of the terminal, with its keys on the last rows. A row of keys is

@@ -59,8 +59,30 @@ test "the round plays out as it was planned" {
   expect player.watch(24).contains("~1@")
   expect player.watch(8).contains("You wait at the Chapel.")
   expect player.watch(8).contains("2 of 2 delivered")
+  expect player.watch(17).contains("A perfect round")
 }
 
 test "keys don't change the plan while it plays" {
   expect screen_after("b\r1wxu\x7f\x1b") == screen_after("b")
+}
+
+test "a slow round is compared with the earliest finish" {
+  screen = screen_after("b1d\r\r")
+  expect screen.contains("2 turns over the target")
+  expect screen.contains("Your round         {"━".repeat(30)} turn 7")
+  expect screen.contains("Earliest possible  {"━".repeat(22)} turn 5")
+  expect screen.contains("with the tile on turn 4")
+}
+
+test "an unfinished round gets no finishing time" {
+  screen = screen_after(each("\r\r", "b\r\r"))
+  expect screen.contains("Mail still to deliver") and not screen.contains("Your round")
+}
+
+test "watching the fastest round leaves the player's own alone" {
+  var player = Player {}
+  before = player.press("w\r\r")
+  expect player.press("s").contains("Awalk»Bon 1►CzzC")
+  expect player.watch(80) == before
+  expect player.press("\r") == screen_after("w")
 }

@@ -4,6 +4,7 @@ import ./level { Level }
 import ./plan { Plan }
 import ./rules { Stop, Tile }
 import ./town { Town }
+import ./verdict { Verdict, wrong_turning }
 
 pub const ready = "Everything is delivered. Press Enter to play the round."
 
@@ -39,4 +40,22 @@ fn handovers(town: Town, items: [Size]) -> Text {
   given = "{town.mail[item].name} delivered to {town.boats[town.mail[item].to].name}"
   reply = town.mail.first_where(mail => mail.answers == item) else return "{given}."
   "{given}, who hands you a reply for {town.boats[reply.to].name}: {reply.name}."
+}
+
+pub fn headline(verdict: Verdict) -> Text {
+  match verdict {
+    :unfinished => "Mail still to deliver"
+    :on_target => "A perfect round"
+    :late(turns) => "{turns.with_noun("turn", "turns")} over the target"
+  }
+}
+
+pub fn review(level: Level, plan: Plan) -> Text {
+  if wrong_turning(level, plan) is some(stop) {
+    "The target slipped away with the tile on turn {stop.turn}, at the {level.chart.name(stop.landing)}."
+  } else if plan.is_finished() {
+    "Nobody could have done it sooner."
+  } else {
+    "So far, so good: you can still meet the target."
+  }
 }
