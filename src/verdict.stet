@@ -27,6 +27,13 @@ pub fn judge(level: Level, plan: Plan) -> Verdict {
   if delay == 0 { :on_target } else { :late(delay) }
 }
 
+pub table better(first: Verdict, second: Verdict) -> Verdict {
+  :unfinished | _           => second
+  _           | :unfinished => first
+  :late(a)    | :late(b)    => :late(min(a, b))
+  _           | _           => :on_target
+}
+
 // Returns the stop whose tile put the target out of reach, or none if it can still be met.
 pub fn wrong_turning(level: Level, plan: Plan) -> Stop? {
   for at in 0..plan.tiles.size {

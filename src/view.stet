@@ -3,9 +3,11 @@ import extra/term_ui as ui
 import extra/tui { Frame, Run, Style }
 import ./app { App }
 import ./playback { Playback, beat }
+import ./puzzles { puzzles }
 import ./scene { ticks_per_turn }
 import ./screen/board { board_columns, board_rows }
 import ./screen/look { muted, run, strong, success, warning }
+import ./screen/menu
 import ./town { Turn }
 import ./verdict { judge }
 import ./words
@@ -13,12 +15,14 @@ import ./words
 const race_bar_columns = 30
 
 const planning_keys = [
-  "letter:walk|space:wait|digit:board|←→:time cursor|Enter:play the round",
-  "Backspace:take back|u:undo|x:clear|q:quit",
+  "letter:walk|w:wait|digit:board|←→:time cursor|Enter:play the round",
+  "Backspace:take back|u:undo|x:clear|Esc:puzzles|?:help|q:quit",
 ]
 
 pub fn show(edit app: App) {
   match app.screen {
+    _ if app.shows_help => help(edit app)
+    :menu => choosing(edit app)
     :planning => planning(edit app)
     :playing(playback) => playing(edit app, playback)
     :outcome(review) => outcome(edit app, review)
@@ -32,13 +36,36 @@ fn is_typed(letter: Char) -> Bool {
   ui.is_pressed(:char(letter.lower_ascii())) or ui.is_pressed(:char(letter.upper_ascii()))
 }
 
+fn is_number_typed(number: Size) -> Bool { ui.is_pressed(:char(Char("0123456789"[number]))) }
+
+fn help(edit app: App) {
+  page(["Esc:back|q:quit"], menu.draw_help)
+  if ui.is_pressed(:escape) or ui.is_pressed(:enter) or ui.is_pressed(:char('?')) {
+    app.shows_help = false
+  }
+}
+
+fn choosing(edit app: App) {
+  page(
+    ["↑↓:choose|Enter:open|digit:open by number|?:how to play|q:quit"],
+    () => menu.draw(app.puzzle, app.records),
+  )
+  if ui.is_pressed(:up) { app.select((app.puzzle - 1).floor_mod(puzzles.size)) }
+  if ui.is_pressed(:down) { app.select((app.puzzle + 1) % puzzles.size) }
+  if ui.is_pressed(:enter) { app.open(app.puzzle) }
+  if ui.is_pressed(:char('?')) { app.shows_help = true }
+  for puzzle in 0..puzzles.size {
+    if is_number_typed(puzzle + 1) { app.open(puzzle) }
+  }
+}
+
 fn planning(edit app: App) {
   for landing in app.level.chart.landings.keys() {
     if is_typed(landing) { app.place(:walk(landing)) }
   }
 
   for boat in 0..app.level.best.town.boats.size {
-    if ui.is_pressed(:char(Char("123456789"[boat]))) { app.place(:board(boat)) }
+    if is_number_typed(boat + 1) { app.place(:board(boat)) }
   }
 
   if ui.is_pressed(:char(' ')) or is_typed('w') { app.place(:wait) }
@@ -53,6 +80,8 @@ fn planning(edit app: App) {
   if is_typed('u') { app.edit_desk((edit desk) => desk.undo()) }
   if is_typed('x') { app.edit_desk((edit desk) => desk.clear()) }
   if ui.is_pressed(:enter) { app.play_round() }
+  if ui.is_pressed(:escape) { app.screen = :menu }
+  if ui.is_pressed(:char('?')) { app.shows_help = true }
 
   page(
     planning_keys,
@@ -96,9 +125,10 @@ fn outcome(edit app: App, review: Str) {
     }
 
     ui.text(review)
-    ui.styled_text(key_hints("Enter:back to the plan|s:show the fastest"))
+    ui.styled_text(key_hints("Enter:back to the plan|s:show the fastest|n:next puzzle"))
     if ui.is_pressed(:enter) or ui.is_pressed(:escape) { app.screen = :planning }
     if is_typed('s') { app.play_fastest() }
+    if is_typed('n') { app.move_on() }
     if is_typed('q') { ui.quit() }
   })
 }

@@ -1,6 +1,10 @@
 // A Session runs the view with no terminal.
 
-type Player { app: App = App.new(), session: ui.Session = ui.Session.new((80, 24)) }
+// A player starts with the first puzzle open.
+type Player {
+  app: App = App { ..App.new(), screen: :planning },
+  session: ui.Session = ui.Session.new((80, 24)),
+}
 
 // Returns the text on the screen after these keys are typed.
 fn Player.press(edit self, keys: Str) -> Text {
@@ -85,4 +89,46 @@ test "watching the fastest round leaves the player's own alone" {
   expect player.press("s").contains("Awalk»Bon 1►CzzC")
   expect player.watch(80) == before
   expect player.press("\r") == screen_after("w")
+}
+
+test "each puzzle keeps its plan while another is open" {
+  expect screen_after("b1\x1b\x1b[B\r").contains("By Return")
+  expect screen_after("b1\x1b2ww\x1b1") == screen_after("b1")
+}
+
+test "the menu remembers the best round, and gives no credit for watching the fastest" {
+  expect screen_after("b1d\r\rs\r\r\x1b").contains("✓ 2 turns over the target")
+  expect screen_after("b1w\r\r\r\x7fd\r\r\r\x1b").contains("★ A perfect round")
+  expect screen_after("\r\rs\r\r\x1b") == screen_after("\x1b")
+}
+
+test "help goes back to where it was opened" {
+  expect screen_after("b?").contains("How to play")
+  expect screen_after("b?1\x1b") == screen_after("b")
+  expect screen_after("\x1b??") == screen_after("\x1b")
+}
+
+test "a small terminal asks for more room" (columns: u8, rows: u8) {
+  var player = Player { session: ui.Session.new((Int(columns), Int(rows))) }
+  screen = player.press("")
+  expect screen.contains("Mailbag") == (columns >= 80 and rows >= 24)
+  if columns >= 40 and rows >= 2 {
+    expect screen.contains("Mailbag") or screen.contains("Please make")
+  }
+
+  _ = player.press("b1w\r\r")
+}
+
+test "no keys finish a round ahead of its target" (puzzle: u8, picks: [u8; 30]) {
+  var player = Player {}
+  player.app.open(Int(puzzle) % puzzles.size)
+  _ = player.press("")
+  for pick in picks {
+    events = player.session.active_events().filter(event => event is not :key(:char('q' | 'Q'), _))
+    player.session.send_event(events[pick % events.size])
+    _ = player.press("")
+    plan = player.app.desk.plan
+    expect plan.town.boats == puzzles[player.app.puzzle].boats
+    expect not plan.is_finished() or plan.end().turn >= player.app.level.target()
+  }
 }

@@ -1,11 +1,22 @@
 // Types into the built program, PROGRAM, on a terminal of its own, and checks what it draws.
-//
-// Keep this to starting, a key or two and quitting. Test whole screens with a ui.Session.
 import exec
 import net
 import settings
 import tasks
 import extra/tui
+
+// Each puzzle's target, and keys that meet it. These didn't come from the program's own solver.
+const solutions = [
+  (5, "b1w"),
+  (8, "b1w2"),
+  (10, "b323w"),
+  (10, "be2w2d"),
+  (12, "be22cwf"),
+  (13, "b422wwa11w"),
+  (15, "g11w3wwc2a"),
+  (14, "b2w3egw4"),
+  (21, "ww1ww4wwih44g43"),
+]
 
 // Plays the program's output on `screen`, which is a terminal emulator, until that shows `text`.
 fn wait_for(terminal: net.Conn, edit screen: tui.Pane, text: Str) {
@@ -29,9 +40,19 @@ fn main() {
   :started(child) = exec.start(program, options) else panic("it didn't start")
   terminal = Exec.stream(child, :input) else panic("it has no terminal")
   var screen = tui.Pane.new(80, 24, 0)
-  wait_for(terminal, edit screen, "Turn 0")
-  terminal.add("\x1b[C".bytes)
-  wait_for(terminal, edit screen, "Turn 1")
+  wait_for(terminal, edit screen, "MAIL FOR WANDERING HOUSEBOATS")
+  terminal.add("\r".bytes)
+  for at, (target, keys) in solutions {
+    wait_for(terminal, edit screen, "Turn 0")
+    wait_for(terminal, edit screen, "Target: turn {target}")
+
+    // The first round is watched to its end, and the others are skipped.
+    terminal.add("{keys}{if at == 0 { "\r" } else { "\r\r" }}".bytes)
+    wait_for(terminal, edit screen, "A perfect round")
+    terminal.add("n".bytes)
+  }
+
+  wait_for(terminal, edit screen, "The Wedding    4 boats, 6 deliveries    ★")
   terminal.add("q".bytes)
 
   // Read to the end, since it can't end while the terminal's buffer is full.

@@ -1,0 +1,73 @@
+// Draws the list of puzzles, and the page of rules.
+import extra/tui { Frame, Style }
+import /src/puzzles { puzzles }
+import /src/verdict { Verdict }
+import /src/words
+import ./board { board_columns, board_rows }
+import ./look { carrier_style, muted, run, strong, success }
+
+const houseboat = [
+  `        o O`,
+  `    ___||__________`,
+  ` __| [] [] [] []  _|______`,
+  ` \_______________________/`,
+]
+
+const help = [
+  ("The job", "You are the carrier, @. Deliver all the mail by the target turn."),
+  ("", ""),
+  ("Boats", "Each repeats its posted loop, which is its row of the timetable."),
+  ("", "A letter is a landing, ~ is open water, and │ starts a new lap."),
+  ("", "On the map, 1B is boat 1 moored at B, and 1► is under way."),
+  ("", ""),
+  ("Mail", "It's handed over whenever you share a landing with its boat."),
+  ("", "You collect a reply (↳) by delivering the mail above it."),
+  ("", "■ is in your bag, · isn't collected yet, and ✓ is delivered."),
+  ("", ""),
+  ("Walk", "Type a landing's letter. A towpath takes the turns marked on it."),
+  ("Wait", "Press w or Space to stay where you are for a turn."),
+  ("Board", "Type the number of a boat at your landing, to ride to its next"),
+  ("", "call. Type it again to stay aboard."),
+  ("", ""),
+  ("Time", "← and → move the time cursor, and Home and End go to the ends of"),
+  ("", "the plan. A tile goes at the end, but if the cursor is inside the"),
+  ("", "plan, it replaces the tiles from there on. u undoes that."),
+]
+
+pub fn draw(selected: Size, records: [Verdict]) -> Frame {
+  var frame = Frame.new((board_columns, board_rows))
+  for row, line in houseboat { frame.put(2, row + 1, line, Style { color: :yellow }) }
+  frame.put(23, 3, "@", carrier_style)
+  frame.put(0, 5, "~".repeat(board_columns), Style { color: :numbered(32) })
+  frame.put(32, 2, "MAIL FOR WANDERING HOUSEBOATS", strong)
+  frame.put(32, 3, "Every address is on its way somewhere else.", muted)
+  for at, puzzle in puzzles {
+    is_selected = at == selected
+    title = "{if is_selected { '►' } else { ' ' }} {at + 1}  {puzzle.title}"
+    record = match records[at] {
+      :unfinished => run("")
+      :on_target => run("★ {words.headline(records[at])}", success)
+      :late(_) => run("✓ {words.headline(records[at])}")
+    }
+
+    load = "  {puzzle.boats.size} boats, {puzzle.mail.size} deliveries    "
+    frame.put_row(4, at + 8, [
+      run(title.pad_end(18), Style { reverse: is_selected }),
+      run(load, muted),
+      record,
+    ])
+  }
+
+  frame.put(4, puzzles.size + 10, puzzles[selected].story, Style {})
+  frame
+}
+
+pub fn draw_help() -> Frame {
+  var frame = Frame.new((board_columns, board_rows))
+  frame.put(0, 0, "How to play", strong)
+  for at, (topic, line) in help {
+    frame.put_row(2, at + 2, [run(topic.pad_end(10), strong), run(line)])
+  }
+
+  frame
+}
