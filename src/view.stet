@@ -83,14 +83,18 @@ fn planning(edit app: App) {
   if ui.is_pressed(:escape) { app.screen = :menu }
   if ui.is_pressed(:char('?')) { app.shows_help = true }
 
-  page(
-    planning_keys,
-    () => board.draw(app.level, app.desk.plan, app.desk.cursor * ticks_per_turn, advice(app)),
-  )
+  page(planning_keys, () => {
+    tick = app.desk.cursor * ticks_per_turn
+    board.draw(app.level, app.desk.plan, tick, advice(app), offers_tiles: true)
+  })
 }
 
 fn advice(app: App) -> Run {
   if app.notice is some(notice) { return run(notice, warning) }
+  if app.desk.tiles_kept() < app.desk.plan.tiles.size {
+    return run("A tile placed now replaces the plan from turn {app.desk.here().turn} on.")
+  }
+
   if app.desk.plan.is_finished() { run(words.ready, success) } else { run(app.level.story) }
 }
 

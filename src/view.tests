@@ -75,7 +75,7 @@ test "a slow round is compared with the earliest finish" {
   expect screen.contains("2 turns over the target")
   expect screen.contains("Your round         {"━".repeat(30)} turn 7")
   expect screen.contains("Earliest possible  {"━".repeat(22)} turn 5")
-  expect screen.contains("with the tile on turn 4")
+  expect screen.contains("slipped away on turn 4, at the Chapel.")
 }
 
 test "an unfinished round gets no finishing time" {
@@ -131,4 +131,10 @@ test "no keys finish a round ahead of its target" (puzzle: u8, picks: [u8; 30]) 
     expect plan.town.boats == puzzles[player.app.puzzle].boats
     expect not plan.is_finished() or plan.end().turn >= player.app.level.target()
   }
+}
+
+test "tiles are offered only while planning, with a warning if they'd replace others" {
+  expect screen_after("b1\x1b[D").contains("replaces the plan from turn 2 on")
+  expect screen_after("b1\x1b[D").contains("board for Chapel")
+  expect not screen_after("b1\r").contains("From the")
 }

@@ -31,6 +31,7 @@ pub fn commentary(level: Level, plan: Plan, at: Size) -> Text {
   match tile {
     :wait => "You wait at the {here}."
     :walk(_) => "You take the towpath to the {there}."
+    :board(boat) if there == here => "You have tea aboard {plan.town.boats[boat].name}."
     :board(boat) => "You ride {plan.town.boats[boat].name} to the {there}."
   }
 }
@@ -52,7 +53,7 @@ pub fn headline(verdict: Verdict) -> Text {
 
 pub fn review(level: Level, plan: Plan) -> Text {
   if wrong_turning(level, plan) is some(stop) {
-    "The target slipped away with the tile on turn {stop.turn}, at the {level.chart.name(stop.landing)}."
+    "The target slipped away on turn {stop.turn}, at the {level.chart.name(stop.landing)}."
   } else if plan.is_finished() {
     "Nobody could have done it sooner."
   } else {

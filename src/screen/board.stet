@@ -16,7 +16,13 @@ pub const board_rows = 24
 const timetable_row = 15
 const message_row = 21
 
-pub fn draw(level: Level, plan: Plan, tick: Tick, message: Run) -> Frame {
+pub fn draw(
+  level: Level,
+  plan: Plan,
+  tick: Tick,
+  message: Run,
+  offers_tiles: Bool = false,
+) -> Frame {
   var frame = Frame.new((board_columns, board_rows))
   frame.put(0, 0, level.title, strong)
   target = "Target: turn {level.target()}"
@@ -24,7 +30,7 @@ pub fn draw(level: Level, plan: Plan, tick: Tick, message: Run) -> Frame {
   frame.put_frame(0, 1, map.draw(level.chart, Scene(level.chart, plan, tick)))
 
   turn = tick / ticks_per_turn
-  for at, row in side_rows(level, plan.stops[plan.stop_by(turn)]) {
+  for at, row in side_rows(level, plan.stops[plan.stop_by(turn)], offers_tiles) {
     frame.put_row(chart_columns + 2, at + 1, row)
   }
 
@@ -33,7 +39,12 @@ pub fn draw(level: Level, plan: Plan, tick: Tick, message: Run) -> Frame {
   frame
 }
 
-fn side_rows(level: Level, stop: Stop) -> List<Row> {
+fn side_rows(level: Level, stop: Stop, offers_tiles: Bool) -> List<Row> {
   town = level.best.town.value
-  sidebar.mailbag(town, stop) + [Row()] + sidebar.tile_rack(level.chart, town, stop)
+  mailbag = sidebar.mailbag(town, stop)
+  if offers_tiles {
+    mailbag + [Row()] + sidebar.tile_rack(level.chart, town, stop)
+  } else {
+    mailbag
+  }
 }

@@ -9,7 +9,7 @@ test "the sidebar has room for every tile, wherever the boats are" {
   for turn in 0..period {
     for landing, _ in level.chart.landings {
       stop = Stop { ..level.best.stops[0], landing, turn }
-      expect side_rows(level, stop).size < timetable_row
+      expect side_rows(level, stop, offers_tiles: true).size < timetable_row
     }
   }
 }

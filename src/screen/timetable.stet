@@ -3,7 +3,7 @@ import extra/tui { Frame, Style }
 import /src/plan { Plan }
 import /src/rules { Tile }
 import /src/town { Turn }
-import ./look { boat_style, carrier_style, ink, landing_style, muted, sand, strong }
+import ./look { boat_style, carrier_style, ink, landing_style, sand, strong }
 
 const label_columns = 11
 const turn_columns = 3
@@ -38,16 +38,15 @@ fn put_label(edit frame: Frame, row: Int, text: Str, style: Style) {
 }
 
 fn draw_turn(edit grid: Frame, column: Int, plan: Plan, turn: Turn, is_cursor: Bool) {
+  faint = Style { dim: not is_cursor, reverse: is_cursor }
+
   // There's room for two digits. The label has the cursor's turn in full.
-  grid.put(column, 0, "{turn % 100} ".pad_start(turn_columns), Style {
-    dim: not is_cursor,
-    reverse: is_cursor,
-  })
+  grid.put(column, 0, "{turn % 100} ".pad_start(turn_columns), faint)
 
   for at, boat in plan.town.boats {
     lap_mark = if turn % boat.circuit.size == 0 { "│" } else { " " }
     check = if delivers_to(plan, at, turn) { "✓" } else { " " }
-    grid.put(column, at + 1, "{lap_mark}~ ", Style { ..muted, reverse: is_cursor })
+    grid.put(column, at + 1, "{lap_mark}~ ", faint)
     if boat.landing_at(turn) is some(landing) {
       style = if check == " " { Style { ..strong, reverse: is_cursor } } else { boat_style(at) }
       grid.put(column + 1, at + 1, "{landing}{check}", style)
