@@ -31,6 +31,14 @@ pub fn Level.new(puzzle: Puzzle) -> Level {
   Level { title: puzzle.title, story: puzzle.story, chart, best }
 }
 
-pub fn Level.target(self) -> Turn { @best.end().turn }
+pub fn Level.target(self) -> Turn {
+  claim result == @best.stops[@best.stops.size - 1].turn
 
-pub fn Level.blank_plan(self) -> Plan { @best.first_tiles(0) }
+  @best.end().turn
+}
+
+pub fn Level.blank_plan(self) -> Plan {
+  claim identical(result.town, @best.town) and result.tiles.is_empty()
+
+  @best.first_tiles(0)
+}

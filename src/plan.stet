@@ -23,7 +23,11 @@ pub fn Plan.new(take town: Town) -> Plan {
 
 pub fn Plan.end(self) -> read Stop { @stops[@tiles.size] }
 
-pub fn Plan.is_finished(self) -> Bool { @end().is_finished() }
+pub fn Plan.is_finished(self) -> Bool {
+  claim result == every item in 0..@town.mail.size { is_delivered_by(self, @tiles.size, item) }
+
+  @end().is_finished()
+}
 
 // Returns the plan with one more tile, or none if that can't be played at its end.
 pub fn Plan.followed_by(take self, tile: Tile) -> Plan? {

@@ -53,6 +53,12 @@ fn main() {
   }
 
   wait_for(terminal, edit screen, "The Wedding    4 boats, 6 deliveries    ★")
+
+  // A plan has no limit, so try a long one in the largest puzzle: cleared, restored and played.
+  terminal.add("9x{"w".repeat(1000)}xu".bytes)
+  wait_for(terminal, edit screen, "Turn 1000")
+  terminal.add("\r\r".bytes)
+  wait_for(terminal, edit screen, "Mail still to deliver")
   terminal.add("q".bytes)
 
   // Read to the end, since it can't end while the terminal's buffer is full.
