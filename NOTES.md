@@ -13,3 +13,12 @@
 5. Every boat keeps to its posted loop, whatever I do.
 6. The round that plays out is the one that I planned.
 7. I'm never stranded: whatever I've planned so far, the round can still be finished.
+
+## Other rules
+- The round starts at landing A on turn 0, with every parcel in the bag.
+- Handing over mail and changing boats take no time. Nothing changes hands between landings, even with the boat that you're riding.
+- Boarding a boat that stays moored for the next turn is the same as waiting.
+- No tile can be placed after the last delivery.
+- With the time cursor past the plan's end, the carrier is shown where the plan stops and delivers nothing more. The next tile still goes at the end.
+- An unfinished plan can be played. It gets no time, but is told whether the target can still be met.
+- Plans and best rounds last until the program quits. Nothing is saved, and watching the fastest round earns no record.
