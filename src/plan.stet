@@ -96,11 +96,7 @@ pub proof fn delivers_only_in_person(plan: Plan, at: Size, item: Size) {
     meets_addressee(plan, met, item) and is_delivered_by(plan, met, item)
   }
 
-  if at > 0 and is_delivered_by(plan, at - 1, item) {
-    delivers_only_in_person(plan, at - 1, item)
-  } else {
-    prove meets_addressee(plan, at, item)
-  }
+  if at > 0 and is_delivered_by(plan, at - 1, item) { delivers_only_in_person(plan, at - 1, item) }
 }
 
 // No reply is delivered until the carrier has met its writer, and given them what it answers.

@@ -86,14 +86,6 @@ fn hand_over(town: Town, before: [Bool], call: Call) -> Stop {
 
   var delivered = List<Bool>()
   for at, item in town.mail {
-    invariant delivered.size == at
-    invariant every done in 0..at {
-      delivered[done]
-        == (before[done]
-          or (is_held(town.mail[done], delivered)
-            and is_moored(town.boats[town.mail[done].to], call.landing, call.turn)))
-    }
-
     is_boat_here = town.boats[item.to].landing_at(call.turn) == call.landing
     delivered.push(before[at] or (is_collected(item, delivered) and is_boat_here))
   }
@@ -130,7 +122,6 @@ pub fn choices(town: Town, from: Stop) -> List<Tile> {
 
   var tiles: List<Tile> = [:wait]
   for (start, end), _ in town.towpaths {
-    invariant tiles.has(:wait) and every tile in tiles { is_allowed(town, from, tile) }
     invariant every to: Landing {
       if town.towpaths.has((from.landing, to)) {
         _rest.has((from.landing, to)) or tiles.has(:walk(to))
@@ -140,9 +131,7 @@ pub fn choices(town: Town, from: Stop) -> List<Tile> {
     if start == from.landing { tiles.push(:walk(end)) }
   }
 
-  spec on_foot = tiles
   for at, boat in town.boats {
-    invariant every tile in on_foot { tiles.has(tile) }
     invariant every tile in tiles { is_allowed(town, from, tile) }
     invariant every done in 0..at {
       if is_moored(town.boats[done], from.landing, from.turn) { tiles.has(:board(done)) }

@@ -63,17 +63,7 @@ fn explore_all(start: Plan, edit reached: Reached, due: [Stop]) {
 
   claim every stop in due { is_explored(start.town.value, reached, stop) }
 
-  for at, from in due {
-    invariant continues(start, reached)
-    invariant every stop, _ in old reached { reached.has(stop) }
-    invariant every stop, _ in reached {
-      (old reached).has(stop) or any first in due { stop.turn > first.turn }
-    }
-
-    invariant every done in 0..at { is_explored(start.town.value, reached, due[done]) }
-
-    explore(start, edit reached, from)
-  }
+  for from in due { explore(start, edit reached, from) }
 }
 
 // Adds every stop that's one tile on from this one.
@@ -88,8 +78,6 @@ fn explore(start: Plan, edit reached: Reached, from: Stop) {
   tiles = choices(start.town.value, from)
   for at, tile in tiles {
     invariant continues(start, reached)
-    invariant every stop, _ in old reached { reached.has(stop) }
-    invariant every stop, _ in reached { (old reached).has(stop) or stop.turn > from.turn }
     invariant every done in 0..at {
       every to: Stop {
         if is_step(start.town.value, from, tiles[done], to) { reached.has(to) }

@@ -27,19 +27,7 @@ proof fn step_has_one_end(town: Town, from: Stop, tile: Tile, a: Stop, b: Stop) 
   require is_step(town, from, tile, a) and is_step(town, from, tile, b)
   claim a == b
 
-  prove a.turn == b.turn and a.landing == b.landing
-  prove every item in 0..town.mail.size { a.delivered[item] == b.delivered[item] } by {
-    handovers_agree(town, from.delivered, a, b, item)
-  }
-}
-
-proof fn handovers_agree(town: Town, before: [Bool], a: Stop, b: Stop, item: Int) {
-  require is_handover(town, before, a) and is_handover(town, before, b)
-  require a.turn == b.turn and a.landing == b.landing and 0 <= item < town.mail.size
-  claim a.delivered[item] == b.delivered[item]
-  decreases item
-
-  if town.mail[item].answers is some(original) { handovers_agree(town, before, a, b, original) }
+  prove every item in 0..town.mail.size { a.delivered[item] == b.delivered[item] }
 }
 
 // A plan that's at a reached stop can't leave them before `turn`, and none of those is finished.
@@ -49,10 +37,7 @@ proof fn stays_unfinished(plan: Plan, at: Int, reached: Reached, turn: Int) {
   claim plan.end().turn >= turn or not plan.is_finished()
   decreases plan.stops.size - at
 
-  if at < plan.tiles.size {
-    prove is_step(plan.town.value, plan.stops[at], plan.tiles[at], plan.stops[at + 1])
-    stays_unfinished(plan, at + 1, reached, turn)
-  }
+  if at < plan.tiles.size { stays_unfinished(plan, at + 1, reached, turn) }
 }
 
 proof fn none_finish_before(start: Plan, reached: Reached, turn: Int) {
@@ -72,16 +57,6 @@ pub proof fn every_plan_starts_blank(blank: Plan) {
   } by {
     prove every item in 0..blank.town.mail.size {
       other.stops[0].delivered[item] == blank.end().delivered[item]
-    } by {
-      handovers_agree(
-        blank.town.value,
-        blank.town.mail.map(_ => false),
-        other.stops[0],
-        blank.end(),
-        item,
-      )
     }
-
-    prove other.stops[0] == blank.end()
   }
 }
