@@ -55,13 +55,40 @@ pub fn Plan.stop_by(self, turn: Turn) -> Size {
   claim result < @stops.size and @stops[result].turn <= turn
   claim result == @tiles.size or turn < @stops[result + 1].turn
 
+  // No other stop is on that turn.
+  claim every at, stop in @stops {
+    if stop.turn == turn { at == result }
+  } by {
+    if at < result { never_goes_back(self, at, result) }
+  }
+
   @stops.find_last_where(stop => stop.turn <= turn) else panic("a plan starts on turn 0")
+}
+
+// The item is delivered at this stop, and wasn't before.
+pub spec fn changes_hands(plan: Plan, at: Int, item: Int) -> Bool {
+  is_delivered_by(plan, at, item) and not is_delivered_by(plan, at - 1, item)
 }
 
 // Returns the positions of the mail that's delivered at this stop.
 pub fn Plan.handed_over_at(self, at: Size) -> List<Size> {
+  require at < @stops.size
+  claim every item: Size { result.has(item) == changes_hands(self, at, item) }
+
+  // Nothing is listed unless its boat is there.
+  claim every item in result { meets_addressee(self, at, item) }
+
+  // They're in the mail's order, so none is listed twice, and a reply follows what it answers.
+  claim every later in 1..result.size { result[later - 1] < result[later] }
+
   var items = List<Size>()
   for item, is_delivered in @stops[at].delivered {
+    invariant every done: Size {
+      items.has(done) == (done < item and changes_hands(self, at, done))
+    }
+
+    invariant every later in 1..items.size { items[later - 1] < items[later] }
+
     if is_delivered and (at == 0 or not @stops[at - 1].delivered[item]) { items.push(item) }
   }
 
@@ -113,4 +140,30 @@ pub proof fn collects_before_delivering(plan: Plan, at: Size, reply: Size, origi
   } else {
     delivers_only_in_person(plan, at, original)
   }
+}
+
+// Time only goes forward, and what has been delivered stays delivered.
+pub proof fn never_goes_back(plan: Plan, earlier: Size, later: Size) {
+  require earlier < later < plan.stops.size
+  claim plan.stops[earlier].turn < plan.stops[later].turn
+  claim every item in 0..plan.town.mail.size {
+    if is_delivered_by(plan, earlier, item) { is_delivered_by(plan, later, item) }
+  }
+
+  if earlier + 1 < later { never_goes_back(plan, earlier, later - 1) }
+}
+
+// Whatever has been delivered changed hands at some stop.
+pub proof fn no_handover_is_missed(plan: Plan, by_stop: Size, item: Size) {
+  require is_delivered_by(plan, by_stop, item)
+  claim any at in 0..=by_stop { changes_hands(plan, at, item) }
+
+  if is_delivered_by(plan, by_stop - 1, item) { no_handover_is_missed(plan, by_stop - 1, item) }
+}
+
+pub proof fn nothing_changes_hands_twice(plan: Plan, first: Size, later: Size, item: Size) {
+  require first < later < plan.stops.size and changes_hands(plan, first, item)
+  claim not changes_hands(plan, later, item)
+
+  if first + 1 < later { never_goes_back(plan, first, later - 1) }
 }

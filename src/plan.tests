@@ -18,3 +18,8 @@ test "a turn belongs to the last stop that isn't after it" {
   plan = plan_of(island_town(), [:wait, :board(0)])
   expect [0, 1, 2, 3, 99].map(turn => plan.stop_by(turn)) == [0, 1, 1, 2, 2]
 }
+
+test "mail is handed over at one stop, which may be the first" {
+  plan = plan_of(Town { ..island_town(), post_office: 'C' }, [:wait, :wait, :wait, :wait])
+  expect [0, 1, 2, 3, 4].map(at => "{plan.handed_over_at(at)}") == ["[0]", "[]", "[]", "[1]", "[]"]
+}

@@ -36,3 +36,22 @@ pub fn wander(take plan: Plan, picks: [u8]) -> Plan {
 
   plan
 }
+
+// Returns the turn on which each item of the mail reaches its boat. It goes only by where everyone
+// is, and not by what the plan says has been delivered.
+pub fn delivery_turns(plan: Plan) -> List<Int?> {
+  var turns = List<Int?>()
+  for mail in plan.town.mail {
+    collected: Int? = if mail.answers is some(original) { turns[original] } else { 0 }
+    circuit = plan.town.boats[mail.to].circuit
+    meeting = plan.stops.first_where(stop => {
+      circuit[stop.turn % circuit.size] == stop.landing
+        and collected is some(turn)
+        and turn <= stop.turn
+    })
+
+    turns.push(meeting.map(stop => Int(stop.turn)))
+  }
+
+  turns
+}

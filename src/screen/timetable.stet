@@ -1,8 +1,8 @@
 // Draws the posted loops and the day's plan, with a column for each turn.
 import extra/tui { Frame, Style }
-import /src/plan { Plan }
+import /src/plan { Plan, changes_hands }
 import /src/rules { Tile }
-import /src/town { Turn }
+import /src/town { Turn, is_moored }
 import ./look { boat_style, carrier_style, ink, landing_style, sand, strong }
 
 const label_columns = 11
@@ -54,7 +54,20 @@ fn draw_turn(edit grid: Frame, column: Int, plan: Plan, turn: Turn, is_cursor: B
   }
 }
 
+// Whether the boat's row has a check mark on this turn.
 fn delivers_to(plan: Plan, boat: Size, turn: Turn) -> Bool {
+  claim result == any at, stop in plan.stops {
+    stop.turn == turn
+      and any item, mail in plan.town.mail { mail.to == boat and changes_hands(plan, at, item) }
+  }
+
+  // There's never a mark on a turn when the carrier and the boat are apart.
+  claim if result {
+    any stop in plan.stops {
+      stop.turn == turn and is_moored(plan.town.boats[boat], stop.landing, turn)
+    }
+  }
+
   at = plan.stop_by(turn)
   plan.stops[at].turn == turn
     and plan.handed_over_at(at).any(item => plan.town.mail[item].to == boat)

@@ -1,4 +1,6 @@
-import /src/samples { island_town, plan_of }
+import /src/level { Level }
+import /src/puzzles { puzzles }
+import /src/samples { delivery_turns, island_town, plan_of, wander }
 
 fn rows(tiles: [Tile], cursor: Turn) -> List<Text> {
   draw(plan_of(island_town(), tiles), cursor).text().lines().map(line => "{line}")
@@ -16,4 +18,27 @@ test "it scrolls to keep some turns in view past the cursor" {
   shown = rows([:walk('B'), :wait], 15)
   expect shown[0].starts_with("Turn 15     1  2  3") and shown[0].contains("22 23")
   expect shown[3].starts_with("@ Plan     alk»BzzB")
+}
+
+test "each boat's row is its loop, with a check mark just where it gets mail" (
+  puzzle: u8,
+  picks: [u8; 40],
+  cursor: u8,
+) {
+  plan = wander(Level(puzzles[Int(puzzle) % puzzles.size]).blank_plan(), picks)
+  deliveries = delivery_turns(plan)
+  now = Int(cursor) % (plan.end().turn + 10)
+  shown = draw(plan, now).text().lines().map(line => line.pad_end(80).char_list())
+  for at, boat in plan.town.boats {
+    var visits = List<Int?>()
+    for item, mail in plan.town.mail {
+      if mail.to == at { visits.push(deliveries[item]) }
+    }
+
+    for column in 0..23 {
+      turn = max(now - 14, 0) + column
+      expect shown[at + 1][12 + 3 * column] == (boat.circuit[turn % boat.circuit.size] else '~')
+      expect (shown[at + 1][13 + 3 * column] == '✓') == visits.has(turn)
+    }
+  }
 }
