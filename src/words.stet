@@ -1,7 +1,7 @@
 // What the game says to the player.
 import ./desk { Refusal }
 import ./level { Level }
-import ./plan { Plan }
+import ./plan { Plan, changes_hands }
 import ./rules { Stop, Tile }
 import ./town { Town }
 import ./verdict { Verdict, wrong_turning }
@@ -23,6 +23,13 @@ pub fn refusal(level: Level, here: Stop, tile: Tile, why: Refusal) -> Text {
 
 // Tells what happens at this stop of a round that's playing.
 pub fn commentary(level: Level, plan: Plan, at: Size) -> Text {
+  // It tells of a delivery just when there is one, and of just the mail that changes hands there.
+  claim if any item in 0..plan.town.mail.size { changes_hands(plan, at, item) } {
+    result == handovers(plan.town.value, plan.handed_over_at(at))
+  } else {
+    handovers never called
+  }
+
   handed_over = plan.handed_over_at(at)
   if not handed_over.is_empty() { return handovers(plan.town.value, handed_over) }
   here = level.chart.name(plan.stops[at].landing)

@@ -1,4 +1,5 @@
 import ./puzzles { puzzles }
+import ./samples { delivery_turns, plan_of, wander }
 
 test "a handover names the reply that's collected" {
   level = Level(puzzles[1])
@@ -13,4 +14,44 @@ test "every story and handover fits on a row" {
   expect level.story.char_count() <= 76  // The menu indents it.
   expect handovers(town, List.filled_by(town.mail.size, item => item)).size <= 80
   for item in 0..town.mail.size { expect handovers(town, [item]).size <= 80 }
+}
+
+test "the commentary names mail as delivered just when it reaches its boat" (
+  puzzle: u8,
+  picks: [u8; 40],
+) {
+  level = Level(puzzles[Int(puzzle) % puzzles.size])
+  plan = wander(level.blank_plan(), picks)
+  deliveries = delivery_turns(plan)
+  for at, stop in plan.stops {
+    told = commentary(level, plan, at)
+    (given, collected) = told.cut_text(", who hands you a reply for ")
+    expect given.lower_ascii().contains("delivered") == deliveries.has(Int(stop.turn))
+
+    var replies = List<Text>()
+    for item, mail in plan.town.mail {
+      boat = plan.town.boats[mail.to].name
+      is_named = given.starts_with("{mail.name} delivered to {boat}")
+        or (given.starts_with("Delivered: ") and given.contains(mail.name))
+      expect is_named == (deliveries[item] == stop.turn)
+      if mail.answers is some(original) and deliveries[original] == stop.turn {
+        replies.push("{boat}: {mail.name}.")
+      }
+    }
+
+    if collected is some(reply) { expect replies == ["{reply}"] }
+  }
+}
+
+test "with nothing to hand over, the commentary tells of the next tile" {
+  level = Level(puzzles[0])
+  plan = plan_of(level.best.town.value, [:walk('B'), :board(0), :board(0), :board(0), :wait])
+  expect List.filled_by(plan.stops.size, at => commentary(level, plan, at)) == [
+    "You take the towpath to the Bakery.",
+    "Seeds delivered to Heron.",
+    "You ride Heron to the Elms.",
+    "You have tea aboard Heron.",
+    "You wait at the Elms.",
+    "The plan ends at the Elms.",
+  ]
 }
