@@ -1,6 +1,6 @@
 // The state of the game. This module knows nothing about the screen.
-import ./desk { Desk }
-import ./level { Level }
+import ./desk { Command, Desk }
+import ./level { Level, is_level_of, is_town_of }
 import ./playback { Playback }
 import ./puzzles { puzzles }
 import ./rules { Tile }
@@ -9,27 +9,49 @@ import ./words
 
 pub type Screen = menu | planning | playing(Playback) | outcome(review: Text)
 
-pub data App {
-  screen: Screen = :menu,
-  shows_help: Bool = false,
-  // The position of the puzzle that's selected, to which `level` and `desk` belong.
-  puzzle: Size = 0,
-  level: Level,
-  desk: Desk,
+pub type App {
+  pub screen: Screen = :menu,
+  pub shows_help: Bool = false,
+  // The position of the puzzle that's selected.
+  pub readonly puzzle: Size = 0,
+  pub readonly level: Level,
+  pub readonly desk: Desk,
   // The player's work on other puzzles.
   shelved: Map<Size, Desk> = Map(),
   // The best round that's been played of each puzzle.
-  records: List<Verdict>,
+  pub readonly records: List<Verdict>,
   // Why the last key did nothing.
-  notice: Text? = none,
+  pub readonly notice: Text? = none,
 }
+  claim @puzzle < puzzles.size and @records.size == puzzles.size
+  // The level, the open plan and each shelved plan belong to their own puzzle.
+  claim is_level_of(puzzles[@puzzle], @level)
+  claim identical(@desk.plan.town, @level.best.town)
+  claim every puzzle, desk in @shelved {
+    puzzle < puzzles.size and is_town_of(puzzles[puzzle], desk.plan.town.value)
+  }
 
 pub fn App.new() -> App {
   level = Level(puzzles[0])
   App { desk: Desk(level.blank_plan()), level, records: puzzles.map(_ => Verdict.unfinished) }
 }
 
+// It's none for a puzzle that has never been selected.
+pub spec fn desk_of(app: App, puzzle: Size) -> Desk? {
+  if puzzle == app.puzzle { app.desk } else { app.shelved.get(puzzle) }
+}
+
 pub fn App.select(edit self, puzzle: Size) {
+  require puzzle < puzzles.size
+  claim @puzzle == puzzle
+
+  // No work is lost: each puzzle keeps its plan, its cursor and what can be undone.
+  claim every other: Size {
+    if desk_of(old self, other) is some(desk) { identical(desk_of(self, other), some(desk)) }
+  }
+
+  claim if desk_of(old self, puzzle) is none { @desk.plan.tiles.is_empty() }
+
   if puzzle == @puzzle { return }
   @level = Level(puzzles[puzzle])
   desk = @shelved.swap_remove(puzzle) else Desk(@level.blank_plan())
@@ -53,9 +75,9 @@ pub fn App.place(edit self, tile: Tile) {
   @desk.place(tile) catch why { @notice = words.refusal(@level, @desk.here(), tile, why) }
 }
 
-pub fn App.edit_desk(edit self, change: fn(edit Desk)) {
+pub fn App.edit_desk(edit self, command: Command) {
   @notice = none
-  change(edit @desk)
+  @desk.apply(command)
 }
 
 pub fn App.play_round(edit self) {

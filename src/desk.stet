@@ -7,8 +7,13 @@ import ./town { Turn }
 data Undo { kept: Size, removed: List<Tile> }
 
 pub type Desk { pub readonly plan: Plan, pub cursor: Turn = 0, undos: List<Undo> = [] }
+  // Whatever is done at a desk, undo included, its plan stays in the same town.
+  claim every method { identical(@plan.town, old @plan.town) }
 
 pub type Refusal = already_finished | not_allowed
+
+// What the player can do at the desk, other than place a tile.
+pub type Command = earlier | later | to_start | to_end | take_back | clear | undo
 
 pub fn Desk.new(take plan: Plan) -> Desk { Desk { plan } }
 
@@ -34,6 +39,18 @@ pub fn Desk.place(edit self, tile: Tile) {
   @change_after(kept, longer)
 }
 
+pub fn Desk.apply(edit self, command: Command) {
+  match command {
+    :earlier => @move_cursor(-1)
+    :later => @move_cursor(1)
+    :to_start => @cursor = 0
+    :to_end => @cursor = @plan.end().turn
+    :take_back => @remove_last_tile()
+    :clear => @clear()
+    :undo => @undo()
+  }
+}
+
 pub fn Desk.remove_last_tile(edit self) {
   if not @plan.tiles.is_empty() { @keep_only(@plan.tiles.size - 1) }
 }
@@ -55,6 +72,8 @@ pub fn Desk.undo(edit self) {
 fn Desk.keep_only(edit self, kept: Size) { @change_after(kept, @plan.first_tiles(kept)) }
 
 fn Desk.change_after(edit self, kept: Size, take plan: Plan) {
+  proved require identical(plan.town, @plan.town)
+
   @undos.push(Undo { kept, removed: @plan.tiles[kept..] })
   @plan = plan
   @cursor = @plan.end().turn

@@ -22,7 +22,24 @@ pub type Level {
     }
   }
 
+// The town has the puzzle's boats and mail, and the towpaths that are on its map.
+pub spec fn is_town_of(puzzle: Puzzle, town: Town) -> Bool {
+  town.post_office == 'A'
+    and town.boats == puzzle.boats
+    and town.mail == puzzle.mail
+    and identical(town.towpaths, Chart(puzzle.drawing).walking_turns())
+}
+
+pub spec fn is_level_of(puzzle: Puzzle, level: Level) -> Bool {
+  level.title == puzzle.title
+    and level.story == puzzle.story
+    and identical(level.chart, Chart(puzzle.drawing))
+    and is_town_of(puzzle, level.best.town.value)
+}
+
 pub fn Level.new(puzzle: Puzzle) -> Level {
+  claim is_level_of(puzzle, result)
+
   chart = Chart(puzzle.drawing)
   towpaths = chart.walking_turns()
   blank = Plan(Town { post_office: 'A', towpaths, boats: puzzle.boats, mail: puzzle.mail })

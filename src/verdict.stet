@@ -7,19 +7,18 @@ import ./solver { fastest_finish }
 pub type Verdict = unfinished | on_target | late(turns: Int)
 
 pub fn judge(level: Level, plan: Plan) -> Verdict {
+  proved require identical(plan.town, level.best.town)
   claim (result is :unfinished) == not plan.is_finished()
 
   // A round is called perfect just when no plan finishes sooner.
-  claim if identical(plan.town, level.best.town) {
-    match result {
-      :unfinished => true
-      :on_target => every other: Plan {
-        if identical(other.town, plan.town) and other.is_finished() {
-          other.end().turn >= plan.end().turn
-        }
+  claim match result {
+    :unfinished => true
+    :on_target => every other: Plan {
+      if identical(other.town, plan.town) and other.is_finished() {
+        other.end().turn >= plan.end().turn
       }
-      :late(turns) => turns > 0 and level.best.end().turn + turns == plan.end().turn
     }
+    :late(turns) => turns > 0 and level.best.end().turn + turns == plan.end().turn
   }
 
   if not plan.is_finished() { return :unfinished }

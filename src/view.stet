@@ -69,16 +69,13 @@ fn planning(edit app: App) {
   }
 
   if ui.is_pressed(:char(' ')) or is_typed('w') { app.place(:wait) }
-  if ui.is_pressed(:left) { app.edit_desk((edit desk) => desk.move_cursor(-1)) }
-  if ui.is_pressed(:right) { app.edit_desk((edit desk) => desk.move_cursor(1)) }
-  if ui.is_pressed(:home) { app.edit_desk((edit desk) => desk.cursor = 0) }
-  if ui.is_pressed(:end) {
-    app.edit_desk((edit desk) => desk.cursor = desk.plan.end().turn)
-  }
-
-  if ui.is_pressed(:backspace) { app.edit_desk((edit desk) => desk.remove_last_tile()) }
-  if is_typed('u') { app.edit_desk((edit desk) => desk.undo()) }
-  if is_typed('x') { app.edit_desk((edit desk) => desk.clear()) }
+  if ui.is_pressed(:left) { app.edit_desk(:earlier) }
+  if ui.is_pressed(:right) { app.edit_desk(:later) }
+  if ui.is_pressed(:home) { app.edit_desk(:to_start) }
+  if ui.is_pressed(:end) { app.edit_desk(:to_end) }
+  if ui.is_pressed(:backspace) { app.edit_desk(:take_back) }
+  if is_typed('u') { app.edit_desk(:undo) }
+  if is_typed('x') { app.edit_desk(:clear) }
   if ui.is_pressed(:enter) { app.play_round() }
   if ui.is_pressed(:escape) { app.screen = :menu }
   if ui.is_pressed(:char('?')) { app.shows_help = true }

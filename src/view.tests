@@ -1,10 +1,12 @@
 // A Session runs the view with no terminal.
 
-// A player starts with the first puzzle open.
-type Player {
-  app: App = App { ..App.new(), screen: :planning },
-  session: ui.Session = ui.Session.new((80, 24)),
+fn app_at_first_puzzle() -> App {
+  var app = App.new()
+  app.open(0)
+  app
 }
+
+type Player { app: App = app_at_first_puzzle(), session: ui.Session = ui.Session.new((80, 24)) }
 
 // Returns the text on the screen after these keys are typed.
 fn Player.press(edit self, keys: Str) -> Text {
