@@ -4,7 +4,7 @@ import ./level { Level, is_level_of, is_town_of }
 import ./playback { Playback }
 import ./puzzles { puzzles }
 import ./rules { Tile }
-import ./verdict { Verdict, better, judge }
+import ./verdict { Verdict, better, is_as_good, judge }
 import ./words
 
 pub type Screen = menu | planning | playing(Playback) | outcome(review: Text)
@@ -30,8 +30,19 @@ pub type App {
   claim every puzzle, desk in @shelved {
     puzzle < puzzles.size and is_town_of(puzzles[puzzle], desk.plan.town.value)
   }
+  // A record only ever improves, and only to the verdict on the player's own plan for that puzzle.
+  claim every method {
+    every puzzle, record in @records {
+      record == (old @records)[puzzle]
+        or (puzzle == @puzzle
+          and record == judge(@level, @desk.plan)
+          and is_as_good(record, (old @records)[puzzle]))
+    }
+  }
 
 pub fn App.new() -> App {
+  claim every record in result.records { record is :unfinished }
+
   level = Level(puzzles[0])
   App { desk: Desk(level.blank_plan()), level, records: puzzles.map(_ => Verdict.unfinished) }
 }
@@ -93,6 +104,8 @@ pub fn App.play_fastest(edit self) { @screen = :playing(Playback(@level.best)) }
 
 // This is always about the player's own plan, even after they've watched the fastest.
 pub fn App.show_outcome(edit self) {
+  claim is_as_good(@records[@puzzle], judge(@level, @desk.plan))
+
   @records[@puzzle] = better(@records[@puzzle], judge(@level, @desk.plan))
   @screen = :outcome(words.review(@level, @desk.plan))
 }

@@ -26,6 +26,14 @@ pub fn judge(level: Level, plan: Plan) -> Verdict {
   if delay == 0 { :on_target } else { :late(delay) }
 }
 
+pub spec fn is_as_good(verdict: Verdict, other: Verdict) -> Bool {
+  match other {
+    :unfinished => true
+    :late(limit) => verdict is :on_target or (verdict is :late(turns) and turns <= limit)
+    :on_target => verdict is :on_target
+  }
+}
+
 pub table better(first: Verdict, second: Verdict) -> Verdict {
   :unfinished | _           => second
   _           | :unfinished => first

@@ -104,6 +104,22 @@ test "the menu remembers the best round, and gives no credit for watching the fa
   expect screen_after("\r\rs\r\r\x1b") == screen_after("\x1b")
 }
 
+test "each record is listed beside its own puzzle, and outlasts an unfinished round" {
+  perfect_then_unfinished = "\x1b2b1w2\r\r\rx\r\r\r"
+  menu_text = screen_after("b1d\r\r\r{perfect_then_unfinished}\x1b\x1b[B")
+  expect menu_text.lines().filter(row => row.contains("deliveries"))[..3].map(row => row.trim())
+    == [
+      "1  First Post     2 boats, 2 deliveries    ✓ 2 turns over the target",
+      "2  By Return      2 boats, 3 deliveries    ★ A perfect round",
+      "► 3  Market Day     3 boats, 4 deliveries",
+    ]
+}
+
+test "n opens the next puzzle, or the menu after the last" {
+  expect screen_after("b1w\r\rn") == screen_after("\x1b2")
+  expect screen_after("\x1b9\r\rn") == screen_after("\x1b\x1b[A")
+}
+
 test "help goes back to where it was opened" {
   expect screen_after("b?").contains("How to play")
   expect screen_after("b?1\x1b") == screen_after("b")
