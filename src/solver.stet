@@ -1,5 +1,5 @@
 // Finds the earliest possible finish, by trying every tile from every stop in order of turn.
-import ./plan { Plan }
+import ./plan { Plan, never_goes_back }
 import ./rules { Stop, Tile, choices, is_handover, is_step }
 import ./town { Town, Turn }
 
@@ -11,6 +11,16 @@ type Reached = Map<Stop, Plan>
 // `other` is a finished round of the same town that passes through the end of `start`.
 pub spec fn finishes_from(start: Plan, other: Plan) -> Bool {
   identical(other.town, start.town) and other.stops.has(start.end()) and other.is_finished()
+}
+
+// Some round of the town begins with these tiles, and delivers everything by `last_turn`.
+pub spec fn can_finish_by(town: Town, tiles: [Tile], last_turn: Int) -> Bool {
+  any round: Plan {
+    identical(round.town.value, town)
+      and tiles.is_prefix_of(round.tiles)
+      and round.is_finished()
+      and round.end().turn <= last_turn
+  }
 }
 
 // Returns `start` with the tiles added that finish it soonest, or none if it can't be finished by
@@ -34,6 +44,9 @@ pub fn fastest_finish(start: Plan, last_turn: Turn) -> Plan? {
     }
   }
 
+  claim (result is not none) == can_finish_by(start.town.value, start.tiles, last_turn)
+
+  proof longer_plans_pass_through(start)
   var reached = Reached()
   reached[start.end()] = start
   for turn in 0..last_turn + 1 {

@@ -2,7 +2,7 @@
 import ./level { Level }
 import ./plan { Plan }
 import ./rules { Stop }
-import ./solver { fastest_finish }
+import ./solver { can_finish_by, fastest_finish }
 
 pub type Verdict = unfinished | on_target | late(turns: Int)
 
@@ -41,9 +41,32 @@ pub table better(first: Verdict, second: Verdict) -> Verdict {
   _           | _           => :on_target
 }
 
+// After this many of the plan's tiles, there's still a way to meet the target.
+pub spec fn is_in_reach(level: Level, plan: Plan, kept: Size) -> Bool {
+  can_finish_by(plan.town.value, plan.tiles.first_items(kept), level.target())
+}
+
+// The target was in reach at this stop, and wasn't once its tile had been played.
+pub spec fn slips_away_at(level: Level, plan: Plan, at: Size) -> Bool {
+  at < plan.tiles.size and is_in_reach(level, plan, at) and not is_in_reach(level, plan, at + 1)
+}
+
 // Returns the stop whose tile put the target out of reach, or none if it can still be met.
 pub fn wrong_turning(level: Level, plan: Plan) -> Stop? {
+  proved require identical(plan.town, level.best.town)
+  claim (result is none) == is_in_reach(level, plan, plan.tiles.size)
+  claim if result is some(stop) {
+    any at in 0..plan.tiles.size { stop == plan.stops[at] and slips_away_at(level, plan, at) }
+  }
+
+  // It never contradicts the verdict, by faulting a perfect round or passing a late one.
+  claim if plan.is_finished() { (result is none) == (judge(level, plan) is :on_target) } by {
+    if plan.end().turn > level.target() { solver.too_late_to_finish(plan, level.target()) }
+  }
+
   for at in 0..plan.tiles.size {
+    invariant is_in_reach(level, plan, at)
+
     if fastest_finish(plan.first_tiles(at + 1), level.target()) is none { return plan.stops[at] }
   }
 

@@ -4,7 +4,7 @@ import ./level { Level }
 import ./plan { Plan, changes_hands }
 import ./rules { Stop, Tile }
 import ./town { Town }
-import ./verdict { Verdict, wrong_turning }
+import ./verdict { Verdict, is_in_reach, judge, slips_away_at, wrong_turning }
 
 pub const ready = "Everything is delivered. Press Enter to play the round."
 
@@ -58,12 +58,25 @@ pub fn headline(verdict: Verdict) -> Text {
   }
 }
 
+const unbeatable = "Nobody could have done it sooner."
+const still_in_reach = "So far, so good: you can still meet the target."
+
+fn slipped_away(level: Level, stop: Stop) -> Text {
+  "The target slipped away on turn {stop.turn}, at the {level.chart.name(stop.landing)}."
+}
+
 pub fn review(level: Level, plan: Plan) -> Text {
-  if wrong_turning(level, plan) is some(stop) {
-    "The target slipped away on turn {stop.turn}, at the {level.chart.name(stop.landing)}."
-  } else if plan.is_finished() {
-    "Nobody could have done it sooner."
+  proved require identical(plan.town, level.best.town)
+  claim if judge(level, plan) is :on_target {
+    result == unbeatable
+  } else if is_in_reach(level, plan, plan.tiles.size) {
+    result == still_in_reach
   } else {
-    "So far, so good: you can still meet the target."
+    any at, stop in plan.stops {
+      slips_away_at(level, plan, at) and result == slipped_away(level, stop)
+    }
   }
+
+  if wrong_turning(level, plan) is some(stop) { return slipped_away(level, stop) }
+  if plan.is_finished() { unbeatable } else { still_in_reach }
 }

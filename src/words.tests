@@ -55,3 +55,16 @@ test "with nothing to hand over, the commentary tells of the next tile" {
     "The plan ends at the Elms.",
   ]
 }
+
+fn first_post_review(tiles: [Tile]) -> Text {
+  level = Level(puzzles[0])
+  review(level, plan_of(level.best.town.value, tiles))
+}
+
+test first_post_review {
+  []                              => "So far, so good: you can still meet the target."
+  [:walk('B'), :board(0)]         => "So far, so good: you can still meet the target."
+  [:walk('B'), :board(0), :wait]  => "Nobody could have done it sooner."
+  [:wait]                         => "The target slipped away on turn 0, at the Abbey."
+  [:walk('B'), :walk('A'), :wait] => "The target slipped away on turn 2, at the Bakery."
+}

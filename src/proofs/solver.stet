@@ -60,3 +60,47 @@ pub proof fn every_plan_starts_blank(blank: Plan) {
     }
   }
 }
+
+proof fn same_tiles_same_stops(start: Plan, other: Plan, at: Size) {
+  require identical(other.town, start.town) and start.tiles.is_prefix_of(other.tiles)
+  require at < start.stops.size
+  claim other.stops[at] == start.stops[at]
+
+  if at == 0 {
+    prove every item in 0..start.town.mail.size {
+      other.stops[0].delivered[item] == start.stops[0].delivered[item]
+    }
+  } else {
+    same_tiles_same_stops(start, other, at - 1)
+    (from, tile) = (start.stops[at - 1], start.tiles[at - 1])
+    step_has_one_end(start.town.value, from, tile, start.stops[at], other.stops[at])
+  }
+}
+
+// So a search from the end of `start` covers every plan that begins with its tiles.
+proof fn longer_plans_pass_through(start: Plan) {
+  claim every other: Plan {
+    if identical(other.town, start.town) and start.tiles.is_prefix_of(other.tiles) {
+      other.stops.has(start.end())
+    }
+  } by {
+    same_tiles_same_stops(start, other, start.tiles.size)
+  }
+}
+
+// More tiles can't make up for time that has gone.
+pub proof fn too_late_to_finish(start: Plan, last_turn: Int) {
+  require start.end().turn > last_turn
+  claim not can_finish_by(start.town.value, start.tiles, last_turn)
+
+  prove every other: Plan {
+    if identical(other.town, start.town) and start.tiles.is_prefix_of(other.tiles) {
+      other.end().turn >= start.end().turn
+    }
+  } by {
+    same_tiles_same_stops(start, other, start.tiles.size)
+    if start.tiles.size < other.tiles.size {
+      never_goes_back(other, start.tiles.size, other.tiles.size)
+    }
+  }
+}
