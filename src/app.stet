@@ -10,7 +10,7 @@ import ./words
 pub type Screen = menu | planning | playing(Playback) | outcome(review: Text)
 
 pub type App {
-  pub screen: Screen = :menu,
+  pub readonly screen: Screen = :menu,
   pub shows_help: Bool = false,
   // The position of the puzzle that's selected.
   pub readonly puzzle: Size = 0,
@@ -29,6 +29,13 @@ pub type App {
   claim identical(@desk.plan.town, @level.best.town)
   claim every puzzle, desk in @shelved {
     puzzle < puzzles.size and is_town_of(puzzles[puzzle], desk.plan.town.value)
+  }
+  // What's playing is this puzzle's round, and a review is of the plan as it now stands.
+  claim match @screen {
+    :menu | :planning => true
+    :playing(playback) =>
+      identical(playback.plan, @desk.plan) or identical(playback.plan, @level.best)
+    :outcome(review) => review == words.review(@level, @desk.plan)
   }
   // A record only ever improves, and only to the verdict on the player's own plan for that puzzle.
   claim every method {
@@ -54,6 +61,7 @@ pub spec fn desk_of(app: App, puzzle: Size) -> Desk? {
 
 pub fn App.select(edit self, puzzle: Size) {
   require puzzle < puzzles.size
+  proved require @screen is :menu | :planning
   claim @puzzle == puzzle
 
   // No work is lost: each puzzle keeps its plan, its cursor and what can be undone.
@@ -73,30 +81,47 @@ pub fn App.select(edit self, puzzle: Size) {
 
 // Goes on to the next puzzle, or to the menu after the last.
 pub fn App.move_on(edit self) {
-  if @puzzle + 1 == puzzles.size { @screen = :menu } else { @open(@puzzle + 1) }
+  if @puzzle + 1 == puzzles.size { @show_menu() } else { @open(@puzzle + 1) }
 }
 
 pub fn App.open(edit self, puzzle: Size) {
+  @show_plan()
   @select(puzzle)
-  @screen = :planning
 }
 
+pub fn App.show_menu(edit self) { @screen = :menu }
+
+pub fn App.show_plan(edit self) { @screen = :planning }
+
 pub fn App.place(edit self, tile: Tile) {
+  proved require @screen is :planning
+
   @notice = none
   @desk.place(tile) catch why { @notice = words.refusal(@level, @desk.here(), tile, why) }
 }
 
 pub fn App.edit_desk(edit self, command: Command) {
+  proved require @screen is :planning
+
   @notice = none
   @desk.apply(command)
 }
 
 pub fn App.play_round(edit self) {
+  // The round that plays out is the one that was planned, from its start.
+  claim @screen is :playing(playback)
+    and identical(playback.plan, old @desk.plan)
+    and playback.tick == 0
+
   @notice = none
   @screen = :playing(Playback(@desk.plan))
 }
 
 pub fn App.advance_playback(edit self) {
+  claim if @screen is :playing(now) {
+    (old @screen) is :playing(before) and identical(now.plan, before.plan)
+  }
+
   if edit @screen is :playing(playback) and not playback.advance() { @show_outcome() }
 }
 

@@ -8,12 +8,26 @@ pub const beat = 70ms
 const beats_per_handover = 16
 
 pub type Playback { pub readonly plan: Plan, pub readonly tick: Tick = 0, beats_paused: Size = 0 }
+  claim @tick <= @plan.end().turn * ticks_per_turn
+  claim every method { identical(@plan, old @plan) }
 
 pub fn Playback.new(take plan: Plan) -> Playback { Playback { plan } }
 
+// The position of the stop that the carrier is at, or else last left.
+pub fn Playback.last_stop(self) -> Size {
+  claim result < @plan.stops.size and @plan.stops[result].turn * ticks_per_turn <= @tick
+  claim result == @plan.tiles.size or @tick < @plan.stops[result + 1].turn * ticks_per_turn
+
+  @plan.stop_by(@tick / ticks_per_turn)
+}
+
 // Moves on by a beat. Returns false once the round is over.
 pub fn Playback.advance(edit self) -> Bool {
-  at = @plan.stop_by(@tick / ticks_per_turn)
+  // It skips no instant, and isn't over before the plan is.
+  claim old @tick <= @tick <= old @tick + 1
+  claim result or @tick == @plan.end().turn * ticks_per_turn
+
+  at = @last_stop()
   is_at_stop = @tick == @plan.stops[at].turn * ticks_per_turn
   if is_at_stop and @beats_paused < beats_per_handover * @plan.handed_over_at(at).size {
     @beats_paused += 1

@@ -46,6 +46,8 @@ fn help(edit app: App) {
 }
 
 fn choosing(edit app: App) {
+  proved require app.screen is :menu
+
   page(
     ["↑↓:choose|Enter:open|digit:open by number|?:how to play|q:quit"],
     () => menu.draw(app.puzzle, app.records),
@@ -60,6 +62,8 @@ fn choosing(edit app: App) {
 }
 
 fn planning(edit app: App) {
+  proved require app.screen is :planning
+
   for landing in app.level.chart.landings.keys() {
     if is_typed(landing) { app.place(:walk(landing)) }
   }
@@ -77,7 +81,7 @@ fn planning(edit app: App) {
   if is_typed('u') { app.edit_desk(:undo) }
   if is_typed('x') { app.edit_desk(:clear) }
   if ui.is_pressed(:enter) { app.play_round() }
-  if ui.is_pressed(:escape) { app.screen = :menu }
+  if ui.is_pressed(:escape) { app.show_menu() }
   if ui.is_pressed(:char('?')) { app.shows_help = true }
 
   page(planning_keys, () => {
@@ -97,14 +101,13 @@ fn advice(app: App) -> Run {
 
 fn playing(edit app: App, playback: Playback) {
   page(["Enter:skip|Esc:back to the plan|q:quit"], () => {
-    at = playback.plan.stop_by(playback.tick / ticks_per_turn)
-    commentary = words.commentary(app.level, playback.plan, at)
+    commentary = words.commentary(app.level, playback.plan, playback.last_stop())
     board.draw(app.level, playback.plan, playback.tick, run(commentary, strong))
   })
 
   if ui.every("playback", beat) { app.advance_playback() }
   if ui.is_pressed(:enter) { app.show_outcome() }
-  if ui.is_pressed(:escape) { app.screen = :planning }
+  if ui.is_pressed(:escape) { app.show_plan() }
 }
 
 fn outcome(edit app: App, review: Str) {
@@ -127,7 +130,7 @@ fn outcome(edit app: App, review: Str) {
 
     ui.text(review)
     ui.styled_text(key_hints("Enter:back to the plan|s:show the fastest|n:next puzzle"))
-    if ui.is_pressed(:enter) or ui.is_pressed(:escape) { app.screen = :planning }
+    if ui.is_pressed(:enter) or ui.is_pressed(:escape) { app.show_plan() }
     if is_typed('s') { app.play_fastest() }
     if is_typed('n') { app.move_on() }
     if is_typed('q') { ui.quit() }
