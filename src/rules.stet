@@ -1,5 +1,5 @@
 // What each tile does, and when mail changes hands.
-import ./town { Call, Landing, Mail, Town, Turn, is_moored, is_under_way }
+import ./town { Call, Landing, Mail, Town, Turn, comes_round, is_moored, is_under_way }
 
 // Every tile ends on a landing. To stay aboard past a boat's next call, board it again.
 pub type Tile = wait | walk(Landing) | board(Size)
@@ -141,4 +141,43 @@ pub fn choices(town: Town, from: Stop) -> List<Tile> {
   }
 
   tiles
+}
+
+// `later` is the same stop, this many turns on.
+pub spec fn is_repeat(stop: Stop, later: Stop, turns: Int) -> Bool {
+  later.landing == stop.landing
+    and later.turn == stop.turn + turns
+    and later.delivered == stop.delivered
+}
+
+// Once every boat has made a whole number of laps, each tile does just what it did before.
+pub proof fn repeats_each_period(
+  town: Town,
+  period: Turn,
+  from: Stop,
+  tile: Tile,
+  to: Stop,
+  later_from: Stop,
+  later_to: Stop,
+) {
+  require every boat in town.boats { period % boat.circuit.size == 0 }
+  require is_repeat(from, later_from, period) and is_repeat(to, later_to, period)
+  claim is_allowed(town, from, tile) == is_allowed(town, later_from, tile)
+  claim if is_step(town, from, tile, to) { is_step(town, later_from, tile, later_to) }
+
+  prove every boat in town.boats {
+    is_moored(boat, from.landing, from.turn) == is_moored(boat, from.landing, later_from.turn)
+      and is_moored(boat, to.landing, to.turn) == is_moored(boat, to.landing, later_to.turn)
+  } by {
+    comes_round(boat, from.turn, period)
+    comes_round(boat, to.turn, period)
+  }
+
+  if tile is :board(at) and town.boats.get(at) is some(boat) {
+    prove every between in later_from.turn..later_to.turn {
+      is_under_way(boat, between) == is_under_way(boat, between - period)
+    } by {
+      comes_round(boat, between - period, period)
+    }
+  }
 }

@@ -17,6 +17,13 @@ pub fn island_town() -> Town {
   }
 }
 
+// Returns the number of turns after which all the boats begin a lap together.
+pub fn period_of(town: Town) -> Int {
+  var period = 1
+  for boat in town.boats { period *= boat.circuit.size / period.gcd(boat.circuit.size) }
+  period
+}
+
 pub fn plan_of(town: Town, tiles: [Tile]) -> Plan {
   var plan = Plan(town)
   for tile in tiles {
