@@ -11,6 +11,22 @@ test "every chart fills the map, and names its landings" {
   for landing, _ in chart.landings { expect chart.name(landing).size >= 3 }
 }
 
+// The proofs take a town's towpaths as given, so these were counted by hand on the drawings.
+table drawn_towpaths(puzzle: Int) -> Str {
+  0..=2 => "AB2 CD3"
+  3..=4 => "AB2 BE2 CF2 DG2"
+  5..=6 => "AB2 AG2 CD2 EF1"
+  else  => "AB2 CD1 EF2 EG2 HI2"
+}
+
+test "every town has just the towpaths that are drawn, in both directions" {
+  puzzle = each(0..puzzles.size)
+  drawn = drawn_towpaths(puzzle).words().list()
+  both_ways = drawn.flat_map(path => ["{path}", "{path[1..2]}{path[..1]}{path[2..]}"])
+  found = Level(puzzles[puzzle]).best.town.towpaths.map((ends, turns) => "{ends.0}{ends.1}{turns}")
+  expect found.sorted() == both_ways.sorted()
+}
+
 test "a canal joins each boat's calls" {
   level = Level(puzzles[each(0..puzzles.size)])
   for boat in level.best.town.boats {

@@ -42,3 +42,30 @@ test "a boat is shown beside a landing just when its loop has it there" {
     }
   }
 }
+
+test "the carrier is drawn where the plan has them, at every instant" (
+  puzzle: u8,
+  picks: [u8; 30],
+) {
+  level = Level(puzzles[Int(puzzle) % puzzles.size])
+  plan = wander(level.blank_plan(), picks)
+  for at, tile in plan.tiles {
+    (from, to) = (plan.stops[at], plan.stops[at + 1])
+    expect carrier_at(level.chart, plan, from.turn * ticks_per_turn) == :standing(from.landing)
+    for tick in from.turn * ticks_per_turn + 1..to.turn * ticks_per_turn {
+      expect match (tile, carrier_at(level.chart, plan, tick)) {
+        (:wait, :standing(landing)) => landing == from.landing
+        (:board(boat), :aboard(shown)) => shown == boat
+        (:walk(_), :standing(landing)) =>
+          landing == from.landing and tick / ticks_per_turn == from.turn
+        (:walk(end), :walking(square)) => level.chart.towpaths[(from.landing, end)].has(square)
+        else => false
+      }
+    }
+  }
+
+  last_tick = plan.end().turn * ticks_per_turn
+  for tick in [last_tick, last_tick + 1, last_tick + 1000] {
+    expect carrier_at(level.chart, plan, tick) == :standing(plan.end().landing)
+  }
+}

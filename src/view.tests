@@ -1,4 +1,6 @@
 // A Session runs the view with no terminal.
+import ./rules { Tile }
+import ./samples { wander }
 
 fn app_at_first_puzzle() -> App {
   var app = App.new()
@@ -37,6 +39,23 @@ test "the map shows where everyone will be at the time cursor" {
 
 test "letters walk, digits board and space waits" {
   expect screen_after(each("b1 ", "B1w")).contains("Awalk»Bon 1►CzzC")
+}
+
+fn key_for(tile: Tile) -> Text {
+  match tile {
+    :wait => "w"
+    :walk(to) => "{to.lower_ascii()}"
+    :board(boat) => "{boat + 1}"
+  }
+}
+
+// A tile with no key, or with a command's key, could strand a player whom the rules wouldn't.
+test "any plan that the rules allow can be typed" (puzzle: u8, picks: [u8; 20]) {
+  var player = Player {}
+  player.app.open(Int(puzzle) % puzzles.size)
+  plan = wander(player.app.level.blank_plan(), picks)
+  _ = player.press(plan.tiles.map(key_for).join(""))
+  expect player.app.desk.plan.tiles == plan.tiles
 }
 
 test "a tile that's refused says why, until the next key" {
