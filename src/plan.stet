@@ -58,8 +58,6 @@ pub fn Plan.stop_by(self, turn: Turn) -> Size {
   // No other stop is on that turn.
   claim every at, stop in @stops {
     if stop.turn == turn { at == result }
-  } by {
-    if at < result { never_goes_back(self, at, result) }
   }
 
   @stops.find_last_where(stop => stop.turn <= turn) else panic("a plan starts on turn 0")
@@ -86,8 +84,6 @@ pub fn Plan.handed_over_at(self, at: Size) -> List<Size> {
     invariant every done: Size {
       items.has(done) == (done < item and changes_hands(self, at, done))
     }
-
-    invariant every later in 1..items.size { items[later - 1] < items[later] }
 
     if is_delivered and (at == 0 or not @stops[at - 1].delivered[item]) { items.push(item) }
   }

@@ -1,5 +1,5 @@
 // What each tile does, and when mail changes hands.
-import ./town { Call, Landing, Mail, Town, Turn, comes_round, is_moored, is_under_way }
+import ./town { Call, Landing, Mail, Town, Turn, is_moored, is_under_way }
 
 // Every tile ends on a landing. To stay aboard past a boat's next call, board it again.
 pub type Tile = wait | walk(Landing) | board(Size)
@@ -133,6 +133,8 @@ pub fn choices(town: Town, from: Stop) -> List<Tile> {
 
   for at, boat in town.boats {
     invariant every tile in tiles { is_allowed(town, from, tile) }
+
+    // No boat so far has been left out.
     invariant every done in 0..at {
       if is_moored(town.boats[done], from.landing, from.turn) { tiles.has(:board(done)) }
     }
@@ -168,16 +170,11 @@ pub proof fn repeats_each_period(
   prove every boat in town.boats {
     is_moored(boat, from.landing, from.turn) == is_moored(boat, from.landing, later_from.turn)
       and is_moored(boat, to.landing, to.turn) == is_moored(boat, to.landing, later_to.turn)
-  } by {
-    comes_round(boat, from.turn, period)
-    comes_round(boat, to.turn, period)
   }
 
   if tile is :board(at) and town.boats.get(at) is some(boat) {
     prove every between in later_from.turn..later_to.turn {
       is_under_way(boat, between) == is_under_way(boat, between - period)
-    } by {
-      comes_round(boat, between - period, period)
     }
   }
 }

@@ -1,5 +1,5 @@
 // Finds the earliest possible finish, by trying every tile from every stop in order of turn.
-import ./plan { Plan, never_goes_back }
+import ./plan { Plan }
 import ./rules { Stop, Tile, choices, is_handover, is_step }
 import ./town { Town, Turn }
 

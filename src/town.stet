@@ -32,12 +32,6 @@ pub spec fn is_under_way(boat: Boat, turn: Int) -> Bool {
   boat.circuit.get(turn % boat.circuit.size) is some(none)
 }
 
-// After any whole number of laps, a boat is where it was.
-pub proof fn comes_round(boat: Boat, turn: Turn, period: Turn) {
-  require period % boat.circuit.size == 0
-  claim boat.circuit[(turn + period) % boat.circuit.size] == boat.circuit[turn % boat.circuit.size]
-}
-
 pub fn Boat.landing_at(self, turn: Turn) -> Landing? {
   claim if result is some(landing) {
     is_moored(self, landing, turn)

@@ -99,8 +99,5 @@ pub proof fn too_late_to_finish(start: Plan, last_turn: Int) {
     }
   } by {
     same_tiles_same_stops(start, other, start.tiles.size)
-    if start.tiles.size < other.tiles.size {
-      never_goes_back(other, start.tiles.size, other.tiles.size)
-    }
   }
 }
