@@ -1,6 +1,7 @@
 // A Session runs the view with no terminal.
 import ./rules { Tile }
-import ./samples { wander }
+import ./samples { delivery_turns, wander }
+import ./screen/timetable
 
 fn app_at_first_puzzle() -> App {
   var app = App.new()
@@ -85,6 +86,33 @@ test "the round plays out as it was planned" {
   expect player.watch(8).contains("You wait at the Chapel.")
   expect player.watch(8).contains("2 of 2 delivered")
   expect player.watch(17).contains("A perfect round")
+}
+
+test "every frame of a round that isn't the fastest shows the player's own plan" {
+  set_time_limit(120s)
+  var player = Player {}
+  var screen = player.press(each("b1d\r", "\x1b3b32ww\r"))
+  (level, plan) = (copy player.app.level, copy player.app.desk.plan)
+  deliveries = delivery_turns(plan)
+  expect plan.tiles != level.best.tiles and player.app.screen is :playing(_)
+  while player.app.screen is :playing(playback) {
+    turn = playback.tick / ticks_per_turn
+    at = plan.stops.count(stop => stop.turn <= turn) - 1
+    delivered = deliveries.count(delivery => delivery is some(made) and made <= turn)
+    expect screen.contains("{delivered} of {deliveries.size} delivered")
+    expect screen.contains(words.commentary(level, plan, at))
+    for row in timetable.draw(plan, turn).text().lines() { expect screen.contains(row) }
+    if plan.tiles.get(at) is some(:board(boat)) {
+      has_left = playback.tick > plan.stops[at].turn * ticks_per_turn
+      expect screen.contains("{boat + 1}@") == has_left
+    }
+
+    screen = player.watch(1)
+  }
+}
+
+test "the player's own plan stays in view behind the outcome" {
+  expect screen_after("\x1b9ww\r\r").lines().any(row => row.trim_end() == "@ Plan      AzzAzzA")
 }
 
 test "keys don't change the plan while it plays" {
