@@ -13,6 +13,8 @@
 5. Every boat keeps to its posted loop, whatever I do.
 6. The round that plays out is the one that I planned.
 7. I'm never stranded: whatever I've planned so far, the round can still be finished.
+8. My plans and records stay with their own puzzle, and a round is called perfect just when nobody could beat it there.
+9. What I'm told is true: whether I can still meet the target, when it slipped away, and what was delivered when.
 
 ## Other rules
 - The round starts at landing A on turn 0, with every parcel in the bag.

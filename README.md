@@ -35,12 +35,25 @@ Proved, for every plan in any town:
 - Mail in your bag is delivered when you share a landing with its boat, and never otherwise.
 - A reply isn't delivered until you've met its writer and given them what it answers.
 - The target is the true minimum: one plan delivers everything by then, and none does so sooner.
+- "You can still meet the target" is said of an unfinished plan just when more tiles could meet it. "The target slipped away on turn N" names the stop where it could be met before your tile, and not after.
+- Each item that's delivered changes hands at just one stop, with its boat there. Those handovers, and no others, are picked for the timetable's check marks and the playback's words.
+- The playback skips no instant of the plan, and doesn't end by itself before the plan does.
+
+Proved, whatever keys you press:
+- The open plan, and each one that's kept while you're in another puzzle, has its own puzzle's boats, mail and towpaths. Changing puzzles loses none of them.
+- A round is judged against its own puzzle's target, so it's perfect just when no plan finishes sooner.
+- A record only improves, and only to the verdict on your own plan for that puzzle.
+- Playing your round plays the plan on your desk, and a review is always of the plan as it now stands.
+
+The proofs stop short of the screen: they cover what's chosen to be shown, and not the drawing or the wording. They take a puzzle's loops and towpaths as they were read, and don't rule out a panic or a search that never ends.
 
 Only tested:
-- Reading the towpaths and their lengths from a map's drawing.
-- That each puzzle can be finished, and that you can't be stranded in it.
-- The keys, undo, the menu's records, and that a plan is compared with its own puzzle's target.
-- All that's drawn, including the playback and the turn on which the target slipped away.
+- That you can't be stranded. The test tries every position that can be reached in each of the nine puzzles. The rules are proved to repeat with the boats' laps, so that covers plans of any length.
+- Reading the posted loops, and the towpaths from a map's drawing. Every map's towpaths are compared with a count by hand.
+- Which key does what, and that undo brings back the plan that you had.
+- All that's drawn or worded, including the names in a delivery, the place of each check mark, the verdict's headline and the row that a record is listed on.
+
+Checked as a puzzle is loaded, and tested for all nine: that it can be finished within 60 turns, that its mail is for boats that it has, and that each reply answers an earlier item.
 
 The tests also compare the solver with a plain model in random towns, and play every puzzle to its target in the built program.
 
