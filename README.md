@@ -39,7 +39,7 @@ Proved, for every plan in any town:
 - Each item that's delivered changes hands at just one stop, with its boat there. Those handovers, and no others, are picked for the timetable's check marks and the playback's words.
 - The playback skips no instant of the plan, and doesn't end by itself before the plan does.
 
-Proved, whatever keys you press:
+Proved, for each action that the game has:
 - The open plan, and each one that's kept while you're in another puzzle, has its own puzzle's boats, mail and towpaths. Changing puzzles loses none of them.
 - A round is judged against its own puzzle's target, so it's perfect just when no plan finishes sooner.
 - A record only improves, and only to the verdict on your own plan for that puzzle.
