@@ -111,6 +111,14 @@ test "every frame of a round that isn't the fastest shows the player's own plan"
   }
 }
 
+test "the playback tells of the replies to several deliveries at one stop" {
+  var player = Player {}
+  _ = player.press("\x1b9ww1ww4ww")
+  plan = player.app.desk.plan
+  expect words.commentary(player.app.level, plan, plan.tiles.size)
+    == "Delivered: Ring, Cake. Collected: Proposal, Top slice."
+}
+
 test "the player's own plan stays in view behind the outcome" {
   expect screen_after("\x1b9ww\r\r").lines().any(row => row.trim_end() == "@ Plan      AzzAzzA")
 }
