@@ -16,7 +16,37 @@ test "every story and handover fits on a row" {
   for item in 0..town.mail.size { expect handovers(town, [item]).size <= 80 }
 }
 
-test "the commentary names mail as delivered just when it reaches its boat" (
+// Cuts a row of commentary where it turns from what leaves the bag to what goes into it.
+fn given_and_collected(told: Str) -> (Str, Str) {
+  turning = if told.starts_with("Delivered: ") {
+    " Collected: "
+  } else {
+    ", who hands you a reply for "
+  }
+
+  (given, collected) = told.cut_text(turning)
+  (given, collected else "")
+}
+
+test "whatever is handed over together, one row names it and its replies, and no other mail" {
+  level = Level(puzzles[each(0..puzzles.size)])
+  town = level.best.town.value
+  all_items: List<Size> = List.filled_by(town.mail.size, item => item)
+  for subset in 1..(1 << town.mail.size) {
+    items = all_items.filter(item => ((subset >> item) & 1) == 1)
+    told = handovers(town, items)
+    expect told.char_count() <= 80
+
+    (given, collected) = given_and_collected(told)
+    for item, mail in town.mail {
+      is_handed_back = mail.answers is some(original) and items.has(original)
+      expect given.contains(mail.name) == items.has(item)
+      expect collected.contains(mail.name) == (is_handed_back and not items.has(item))
+    }
+  }
+}
+
+test "the commentary names mail just when it reaches its boat, or goes into the bag" (
   puzzle: u8,
   picks: [u8; 40],
 ) {
@@ -25,7 +55,7 @@ test "the commentary names mail as delivered just when it reaches its boat" (
   deliveries = delivery_turns(plan)
   for at, stop in plan.stops {
     told = commentary(level, plan, at)
-    (given, collected) = told.cut_text(", who hands you a reply for ")
+    (given, collected) = given_and_collected(told)
     expect given.lower_ascii().contains("delivered") == deliveries.has(Int(stop.turn))
 
     var replies = List<Text>()
@@ -34,12 +64,14 @@ test "the commentary names mail as delivered just when it reaches its boat" (
       is_named = given.starts_with("{mail.name} delivered to {boat}")
         or (given.starts_with("Delivered: ") and given.contains(mail.name))
       expect is_named == (deliveries[item] == stop.turn)
-      if mail.answers is some(original) and deliveries[original] == stop.turn {
-        replies.push("{boat}: {mail.name}.")
+      if mail.answers is some(original) and deliveries[original] == stop.turn and not is_named {
+        replies.push(
+          if given.starts_with("Delivered: ") { mail.name } else { "{boat}: {mail.name}" }
+        )
       }
     }
 
-    if collected is some(reply) { expect replies == ["{reply}"] }
+    expect collected == if replies.is_empty() { "" } else { "{replies.join(", ")}." }
   }
 }
 
