@@ -22,5 +22,6 @@
 - Boarding a boat that stays moored for the next turn is the same as waiting.
 - No tile can be placed after the last delivery.
 - With the time cursor past the plan's end, the carrier is shown where the plan stops and delivers nothing more. The next tile still goes at the end.
+- The playback names each reply that goes into the bag. One that's delivered where it's collected is named once, as delivered.
 - An unfinished plan can be played. It gets no time, but is told whether the target can still be met.
 - Plans and best rounds last until the program quits. Nothing is saved, and watching the fastest round earns no record.

@@ -43,12 +43,28 @@ pub fn commentary(level: Level, plan: Plan, at: Size) -> Text {
   }
 }
 
+// A reply that's delivered as soon as it's collected is named once, as delivered.
 fn handovers(town: Town, items: [Size]) -> Text {
-  [item] = items else return "Delivered: {items.map(at => town.mail[at].name).join(", ")}."
-  given = "{town.mail[item].name} delivered to {town.boats[town.mail[item].to].name}"
-  reply = town.mail.first_where(mail => mail.answers == item) else return "{given}."
-  "{given}, who hands you a reply for {town.boats[reply.to].name}: {reply.name}."
+  var kept = List<Size>()
+  for at, mail in town.mail {
+    if mail.answers is some(original) and items.has(original) and not items.has(at) {
+      kept.push(at)
+    }
+  }
+
+  if items is [item] and kept.size <= 1 {
+    given = "{town.mail[item].name} delivered to {addressee(town, item)}"
+    reply = kept.first() else return "{given}."
+    return "{given}, who hands you a reply for {addressee(town, reply)}: {town.mail[reply].name}."
+  }
+
+  delivered = "Delivered: {names(town, items)}."
+  if kept.is_empty() { delivered } else { "{delivered} Collected: {names(town, kept)}." }
 }
+
+fn addressee(town: Town, item: Size) -> Str { town.boats[town.mail[item].to].name }
+
+fn names(town: Town, items: [Size]) -> Text { items.map(item => town.mail[item].name).join(", ") }
 
 pub fn headline(verdict: Verdict) -> Text {
   match verdict {
