@@ -67,6 +67,13 @@ test "a tile that's refused says why, until the next key" {
   expect screen_after("c\x1b[D") == screen_after("")
 }
 
+test "a refusal doesn't hide the warning about replacing tiles after the menu or the help" {
+  inside_the_plan = "b1\x1b[H"
+  away_and_back = each("\x1b\r", "??")
+  expect screen_after("{inside_the_plan}c{away_and_back}").lines()[21]
+    == "A tile placed now replaces the plan from turn 0 on."
+}
+
 test "tiles can be taken back, cleared and restored" {
   expect screen_after("b1\x7f") == screen_after("b")
   expect screen_after("b1x") == screen_after("")
