@@ -11,7 +11,7 @@ pub type Screen = menu | planning | playing(Playback) | outcome(review: Text)
 
 pub type App {
   pub readonly screen: Screen = :menu,
-  pub shows_help: Bool = false,
+  pub readonly shows_help: Bool = false,
   // The position of the puzzle that's selected.
   pub readonly puzzle: Size = 0,
   pub readonly level: Level,
@@ -37,6 +37,8 @@ pub type App {
       identical(playback.plan, @desk.plan) or identical(playback.plan, @level.best)
     :outcome(review) => review == words.review(@level, @desk.plan)
   }
+  // A refusal is kept only while it's on show, so the player never comes back to an old one.
+  claim if @notice is not none { @screen is :planning and not @shows_help }
   // A record only ever improves, and only to the verdict on the player's own plan for that puzzle.
   claim every method {
     every puzzle, record in @records {
@@ -93,8 +95,12 @@ pub fn App.show_menu(edit self) { @screen = :menu }
 
 pub fn App.show_plan(edit self) { @screen = :planning }
 
+pub fn App.open_help(edit self) { @shows_help = true }
+
+pub fn App.close_help(edit self) { @shows_help = false }
+
 pub fn App.place(edit self, tile: Tile) {
-  proved require @screen is :planning
+  proved require @screen is :planning and not @shows_help
 
   @notice = none
   @desk.place(tile) catch why { @notice = words.refusal(@level, @desk.here(), tile, why) }

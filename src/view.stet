@@ -41,7 +41,7 @@ fn is_number_typed(number: Size) -> Bool { ui.is_pressed(:char(Char("0123456789"
 fn help(edit app: App) {
   page(["Esc:back|q:quit"], menu.draw_help)
   if ui.is_pressed(:escape) or ui.is_pressed(:enter) or ui.is_pressed(:char('?')) {
-    app.shows_help = false
+    app.close_help()
   }
 }
 
@@ -55,14 +55,14 @@ fn choosing(edit app: App) {
   if ui.is_pressed(:up) { app.select((app.puzzle - 1).floor_mod(puzzles.size)) }
   if ui.is_pressed(:down) { app.select((app.puzzle + 1) % puzzles.size) }
   if ui.is_pressed(:enter) { app.open(app.puzzle) }
-  if ui.is_pressed(:char('?')) { app.shows_help = true }
+  if ui.is_pressed(:char('?')) { app.open_help() }
   for puzzle in 0..puzzles.size {
     if is_number_typed(puzzle + 1) { app.open(puzzle) }
   }
 }
 
 fn planning(edit app: App) {
-  proved require app.screen is :planning
+  proved require app.screen is :planning and not app.shows_help
 
   for landing in app.level.chart.landings.keys() {
     if is_typed(landing) { app.place(:walk(landing)) }
@@ -82,7 +82,7 @@ fn planning(edit app: App) {
   if is_typed('x') { app.edit_desk(:clear) }
   if ui.is_pressed(:enter) { app.play_round() }
   if ui.is_pressed(:escape) { app.show_menu() }
-  if ui.is_pressed(:char('?')) { app.shows_help = true }
+  if ui.is_pressed(:char('?')) { app.open_help() }
 
   page(planning_keys, () => {
     tick = app.desk.cursor * ticks_per_turn
