@@ -91,11 +91,17 @@ pub fn App.open(edit self, puzzle: Size) {
   @select(puzzle)
 }
 
-pub fn App.show_menu(edit self) { @screen = :menu }
+pub fn App.show_menu(edit self) {
+  @notice = none
+  @screen = :menu
+}
 
 pub fn App.show_plan(edit self) { @screen = :planning }
 
-pub fn App.open_help(edit self) { @shows_help = true }
+pub fn App.open_help(edit self) {
+  @notice = none
+  @shows_help = true
+}
 
 pub fn App.close_help(edit self) { @shows_help = false }
 
@@ -131,12 +137,16 @@ pub fn App.advance_playback(edit self) {
   if edit @screen is :playing(playback) and not playback.advance() { @show_outcome() }
 }
 
-pub fn App.play_fastest(edit self) { @screen = :playing(Playback(@level.best)) }
+pub fn App.play_fastest(edit self) {
+  @notice = none
+  @screen = :playing(Playback(@level.best))
+}
 
 // This is always about the player's own plan, even after they've watched the fastest.
 pub fn App.show_outcome(edit self) {
   claim is_as_good(@records[@puzzle], judge(@level, @desk.plan))
 
   @records[@puzzle] = better(@records[@puzzle], judge(@level, @desk.plan))
+  @notice = none
   @screen = :outcome(words.review(@level, @desk.plan))
 }
