@@ -38,6 +38,10 @@ test "the map shows where everyone will be at the time cursor" {
   expect screen_after("\x1b[C\x1b[C").contains("~1B~")
 }
 
+test "halfway to the Bakery, the carrier doesn't seem to be aboard boat 2" {
+  expect screen_after("b\x1b[D").lines()[3].contains("A ·········@········B")
+}
+
 test "letters walk, digits board and space waits" {
   expect screen_after(each("b1 ", "B1w")).contains("Awalk»Bon 1►CzzC")
 }
