@@ -1,7 +1,7 @@
 // Draws the canals, and everyone on them.
 import extra/tui { Color, Frame, Style }
 import /src/chart { Chart, Square, chart_columns, chart_rows, square_width }
-import /src/scene { Motion, Scene }
+import /src/scene { Carrier, Motion, Scene }
 import ./look { boat_style, carrier_style, landing_style, paper, sand }
 
 const grass: Color = :numbered(22)
@@ -30,6 +30,7 @@ table prow(motion: Motion) -> Char {
 pub fn draw(chart: Chart, scene: Scene) -> Frame {
   var frame = Frame.new((chart_columns, chart_rows))
   draw_chart(edit frame, chart)
+  draw_milestones(edit frame, chart, scene.carrier)
   for boat, hull in scene.hulls {
     put(edit frame, hull.square, "{boat + 1}{prow(hull.motion)}", boat_style(boat))
   }
@@ -52,15 +53,19 @@ fn draw_chart(edit frame: Frame, chart: Chart) {
     }
   }
 
-  // A milestone halfway along each towpath says how many turns it takes.
+  for landing, square in chart.landings { put(edit frame, square, "{landing} ", landing_style) }
+}
+
+// A milestone halfway along each towpath says how many turns it takes. The carrier hides it in
+// passing, since "2@" means aboard boat 2.
+fn draw_milestones(edit frame: Frame, chart: Chart, carrier: Carrier) {
   for (from, to), turns in chart.walking_turns() {
     route = chart.towpaths[(from, to)]
-    if from < to {
-      put(edit frame, route[route.size / 2], "{turns}", Style { ..scenery('.').1, color: paper })
+    halfway = route[route.size / 2]
+    if from < to and carrier != :walking(halfway) {
+      put(edit frame, halfway, "{turns}", Style { ..scenery('.').1, color: paper })
     }
   }
-
-  for landing, square in chart.landings { put(edit frame, square, "{landing} ", landing_style) }
 }
 
 fn put(edit frame: Frame, square: Square, text: Str, style: Style) {
