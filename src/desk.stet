@@ -10,6 +10,17 @@ pub type Desk { pub readonly plan: Plan, pub cursor: Turn = 0, undos: List<Undo>
   // Whatever is done at a desk, undo included, its plan stays in the same town.
   claim every method { identical(@plan.town, old @plan.town) }
 
+// The plans that these undos lead back through from `tiles`, latest first, beginning with that one.
+spec fn versions(tiles: [Tile], undos: [Undo]) -> [[Tile]] {
+  claim result.size == undos.size + 1 and result[0] == tiles
+
+  undo = undos.last() else return [tiles]
+  [tiles] + versions(tiles.first_items(undo.kept) + undo.removed, undos[..undos.size - 1])
+}
+
+// The plan's tiles as they are, and then as they were before each change that can be undone.
+pub spec fn history(desk: Desk) -> [[Tile]] { versions(desk.plan.tiles, desk.undos) }
+
 pub type Refusal = already_finished | not_allowed
 
 // What the player can do at the desk, other than place a tile.
@@ -18,19 +29,31 @@ pub type Command = earlier | later | to_start | to_end | take_back | clear | und
 pub fn Desk.new(take plan: Plan) -> Desk { Desk { plan } }
 
 // The next tile goes after this many, in place of the rest.
-pub fn Desk.tiles_kept(self) -> Size { @plan.stop_by(@cursor) }
+pub fn Desk.tiles_kept(self) -> Size {
+  // They're the tiles that have ended by the cursor's turn.
+  claim result < @plan.stops.size and @plan.stops[result].turn <= @cursor
+  claim result == @plan.tiles.size or @cursor < @plan.stops[result + 1].turn
+
+  @plan.stop_by(@cursor)
+}
 
 // Where the next tile starts from.
 pub fn Desk.here(self) -> read Stop { @plan.stops[@tiles_kept()] }
 
 pub fn Desk.move_cursor(edit self, turns: Int) { @cursor = max(@cursor + turns, 0) }
 
+// The rules allow the tile after those that are kept, and there's still mail to deliver there.
+pub spec fn can_place(desk: Desk, tile: Tile) -> Bool {
+  from = desk.plan.stops[desk.tiles_kept()]
+  not from.is_finished() and is_allowed(desk.plan.town.value, from, tile)
+}
+
 pub fn Desk.place(edit self, tile: Tile) {
   // A tile is refused only for a reason, and then the plan is left alone.
-  claim succeeds == old (not @here().is_finished() and is_allowed(@plan.town.value, @here(), tile))
+  claim succeeds == can_place(old self, tile)
   claim if fails { identical(self, old self) }
   claim if succeeds {
-    @plan.tiles == (old @plan.tiles)[..old @tiles_kept()] + [tile]
+    changes_to(old self, (old @plan.tiles)[..old @tiles_kept()] + [tile], self)
   }
 
   if @here().is_finished() { fail Refusal.already_finished }
@@ -39,7 +62,26 @@ pub fn Desk.place(edit self, tile: Tile) {
   @change_after(kept, longer)
 }
 
+// The plan now has these tiles, and one undo would bring back what there was before.
+pub spec fn changes_to(before: Desk, tiles: [Tile], after: Desk) -> Bool {
+  after.plan.tiles == tiles and history(after) == [tiles] + history(before)
+}
+
+// What each command does to the plan, and to what can be undone.
+pub spec fn obeys(before: Desk, command: Command, after: Desk) -> Bool {
+  tiles = before.plan.tiles
+  match command {
+    :take_back if tiles.size > 0 => changes_to(before, tiles[..tiles.size - 1], after)
+    :clear if tiles.size > 0 => changes_to(before, [], after)
+    :undo if history(before).size > 1 =>
+      after.plan.tiles == history(before)[1] and history(after) == history(before)[1..]
+    else => after.plan.tiles == tiles and history(after) == history(before)
+  }
+}
+
 pub fn Desk.apply(edit self, command: Command) {
+  claim obeys(old self, command, self)
+
   match command {
     :earlier => @move_cursor(-1)
     :later => @move_cursor(1)
@@ -60,9 +102,13 @@ pub fn Desk.clear(edit self) {
 }
 
 pub fn Desk.undo(edit self) {
+  claim obeys(old self, :undo, self)
+
   undo = @undos.pop() else return
   @plan = @plan.first_tiles(undo.kept)
-  for tile in undo.removed {
+  for at, tile in undo.removed {
+    invariant @plan.tiles == (old @plan.tiles).first_items(undo.kept) + undo.removed[..at]
+
     @plan = @plan.followed_by(tile) else panic("it was placed before")
   }
 
