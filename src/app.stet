@@ -1,5 +1,5 @@
 // The state of the game. This module knows nothing about the screen.
-import ./desk { Command, Desk }
+import ./desk { Command, Desk, can_place, changes_to, obeys }
 import ./level { Level, is_level_of, is_town_of }
 import ./playback { Playback }
 import ./puzzles { puzzles }
@@ -39,6 +39,15 @@ pub type App {
   }
   // A refusal is kept only while it's on show, so the player never comes back to an old one.
   claim if @notice is not none { @screen is :planning and not @shows_help }
+  // No work is lost: a plan, its cursor and what can be undone change only while it's being edited.
+  claim every method {
+    every puzzle: Size {
+      if desk_of(old self, puzzle) is some(desk) {
+        identical(desk_of(self, puzzle), some(desk))
+          or (is_editing(old self, puzzle) and is_editing(self, puzzle))
+      }
+    }
+  }
   // A record only ever improves, and only to the verdict on the player's own plan for that puzzle.
   claim every method {
     every puzzle, record in @records {
@@ -59,6 +68,10 @@ pub fn App.new() -> App {
 // It's none for a puzzle that has never been selected.
 pub spec fn desk_of(app: App, puzzle: Size) -> Desk? {
   if puzzle == app.puzzle { app.desk } else { app.shelved.get(puzzle) }
+}
+
+pub spec fn is_editing(app: App, puzzle: Size) -> Bool {
+  app.puzzle == puzzle and app.screen is :planning and not app.shows_help
 }
 
 pub fn App.select(edit self, puzzle: Size) {
@@ -87,6 +100,8 @@ pub fn App.move_on(edit self) {
 }
 
 pub fn App.open(edit self, puzzle: Size) {
+  claim @puzzle == puzzle and @screen is :planning
+
   @show_plan()
   @select(puzzle)
 }
@@ -107,13 +122,20 @@ pub fn App.close_help(edit self) { @shows_help = false }
 
 pub fn App.place(edit self, tile: Tile) {
   proved require @screen is :planning and not @shows_help
+  claim if can_place(old @desk, tile) {
+    changes_to(old @desk, (old @desk.plan.tiles)[..old @desk.tiles_kept()] + [tile], @desk)
+      and @notice is none
+  } else {
+    identical(@desk, old @desk) and @notice is not none
+  }
 
   @notice = none
   @desk.place(tile) catch why { @notice = words.refusal(@level, @desk.here(), tile, why) }
 }
 
 pub fn App.edit_desk(edit self, command: Command) {
-  proved require @screen is :planning
+  proved require @screen is :planning and not @shows_help
+  claim obeys(old @desk, command, @desk)
 
   @notice = none
   @desk.apply(command)
