@@ -1,9 +1,10 @@
 // The state of the game. This module knows nothing about the screen.
 import ./desk { Command, Desk, can_place, changes_to, obeys }
 import ./level { Level, is_level_of, is_town_of }
-import ./playback { Playback }
+import ./playback { Playback, is_next_beat }
 import ./puzzles { puzzles }
 import ./rules { Tile }
+import ./scene { ticks_per_turn }
 import ./verdict { Verdict, better, is_as_good, judge }
 import ./words
 
@@ -156,10 +157,23 @@ pub fn App.advance_playback(edit self) {
     (old @screen) is :playing(before) and identical(now.plan, before.plan)
   }
 
+  // It skips no instant, and gives way only to the outcome, once the whole plan has been shown.
+  claim if (old @screen) is :playing(before) {
+    if @screen is :playing(now) {
+      is_next_beat(before, now)
+    } else {
+      @screen is :outcome(_) and before.tick == before.plan.end().turn * ticks_per_turn
+    }
+  }
+
   if edit @screen is :playing(playback) and not playback.advance() { @show_outcome() }
 }
 
 pub fn App.play_fastest(edit self) {
+  claim @screen is :playing(playback)
+    and identical(playback.plan, @level.best)
+    and playback.tick == 0
+
   @notice = none
   @screen = :playing(Playback(@level.best))
 }

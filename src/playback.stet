@@ -21,10 +21,18 @@ pub fn Playback.last_stop(self) -> Size {
   @plan.stop_by(@tick / ticks_per_turn)
 }
 
+// `now` is the next instant, or the same one a beat further into a pause that has a limit.
+pub spec fn is_next_beat(before: Playback, now: Playback) -> Bool {
+  longest_pause = beats_per_handover * before.plan.town.mail.size
+  now.tick == before.tick + 1
+    or (now.tick == before.tick and before.beats_paused < now.beats_paused <= longest_pause)
+}
+
 // Moves on by a beat. Returns false once the round is over.
 pub fn Playback.advance(edit self) -> Bool {
-  // It skips no instant, and isn't over before the plan is.
+  // It skips no instant, never stalls, and isn't over before the plan is.
   claim old @tick <= @tick <= old @tick + 1
+  claim if result { is_next_beat(old self, self) }
   claim result or @tick == @plan.end().turn * ticks_per_turn
 
   at = @last_stop()
