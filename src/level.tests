@@ -11,6 +11,12 @@ test "every chart fills the map, and names its landings" {
   for landing, _ in chart.landings { expect chart.name(landing).size >= 3 }
 }
 
+test "each reply answers the mail just above it, as the help says" {
+  for at, item in puzzles[each(0..puzzles.size)].mail {
+    if item.answers is some(original) { expect original == at - 1 }
+  }
+}
+
 // The proofs take a town's towpaths as given, so these were counted by hand on the drawings.
 table drawn_towpaths(puzzle: Int) -> Str {
   0..=2 => "AB2 CD3"

@@ -1,6 +1,6 @@
 import /src/level { Level }
 import /src/puzzles { puzzles }
-import /src/samples { island_town }
+import /src/samples { island_town, wander }
 
 fn plain(rows: [Row]) -> List<Text> { rows.map(row => row.map(part => part.text).join("")) }
 
@@ -21,4 +21,30 @@ test "the rack says where each tile goes, and how long it takes" {
     " a  walk to Abbey       +2",
     " 1  board for Chapel    +2",
   ]
+}
+
+test "each tile of a plan was offered with its key, and the place and time that it led to" (
+  puzzle: u8,
+  picks: [u8; 30],
+) {
+  level = Level(puzzles[Int(puzzle) % puzzles.size])
+  plan = wander(level.blank_plan(), picks)
+  for at, tile in plan.tiles {
+    (from, to) = (plan.stops[at], plan.stops[at + 1])
+    promise = match tile {
+      :wait => "w wait"
+      :walk(_) => "{to.landing.lower_ascii()} walk to {level.chart.name(to.landing)}"
+      :board(boat) if to.landing == from.landing => "{boat + 1} board (stays here)"
+      :board(boat) => "{boat + 1} board for {level.chart.name(to.landing)}"
+    }
+
+    rack = plain(tile_rack(level.chart, plan.town.value, from))
+    expect rack.map(row => row.words().list().join(" ")).has("{promise} +{to.turn - from.turn}")
+  }
+}
+
+test "after the last delivery, the rack gives the finishing turn and no tiles" {
+  level = Level(puzzles[0])
+  expect plain(tile_rack(level.chart, level.best.town.value, level.best.end()))
+    == ["All delivered on turn 5"]
 }
