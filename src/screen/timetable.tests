@@ -20,6 +20,10 @@ test "it scrolls to keep some turns in view past the cursor" {
   expect shown[3].starts_with("@ Plan     alk»BzzB")
 }
 
+test "a tile that ends on the first turn in view still leads up to its stop" {
+  expect rows([:wait, :wait], 15)[3].starts_with("@ Plan     zAzzA")
+}
+
 test "each boat's row is its loop, with a check mark just where it gets mail" (
   puzzle: u8,
   picks: [u8; 40],
