@@ -46,3 +46,36 @@ test "each boat's row is its loop, with a check mark just where it gets mail" (
     }
   }
 }
+
+// The whole of the plan's row from turn 0, with three columns for each turn.
+fn unscrolled_row(plan: Plan) -> Text {
+  var row = " A"
+  for at, tile in plan.tiles {
+    next = plan.stops[at + 1]
+    is_short = next.turn == plan.stops[at].turn + 1
+    row += match tile {
+      :wait => "zz"
+      :walk(_) => if is_short { "»»" } else { "walk»" }
+      :board(boat) => if is_short { "{boat + 1}►" } else { "on {boat + 1}►" }
+    }
+
+    row = "{row.pad_end(1 + 3 * next.turn)}{next.landing}"
+  }
+
+  row
+}
+
+test "the plan's row has every stop and tile in view, under its own turn" (
+  puzzle: u8,
+  picks: [u8; 40],
+  cursor: u8,
+) {
+  plan = wander(Level(puzzles[Int(puzzle) % puzzles.size]).blank_plan(), picks)
+  now = Int(cursor) % (plan.end().turn + 10)
+  first = max(now - 14, 0)
+  shown = draw(plan, now).text().lines().map(line => line.pad_end(80))
+  whole = unscrolled_row(plan).pad_end(3 * first + 69).char_list()
+  expect shown[plan.town.boats.size + 1].char_list()[11..] == whole[3 * first..3 * first + 69]
+  expect shown[0][11..].words().map(turn => "{turn}")
+    == List.filled_by(23, column => "{(first + column) % 100}")
+}
