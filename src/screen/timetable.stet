@@ -76,7 +76,7 @@ fn delivers_to(plan: Plan, boat: Size, turn: Turn) -> Bool {
 // Each stop is its landing's letter, and each tile fills the gap between two of them.
 fn draw_tiles(edit grid: Frame, plan: Plan, first: Turn) {
   row = grid.rows - 1
-  for at in plan.stop_by(first)..=plan.stop_by(first + turns_shown) {
+  for at in plan.stop_by(max(first - 1, 0))..=plan.stop_by(first + turns_shown) {
     stop = plan.stops[at]
     column = (stop.turn - first) * turn_columns + 1
     grid.put(column, row, "{stop.landing}", landing_style)
