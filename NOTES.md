@@ -1,9 +1,12 @@
 # Notes
 
 ## Open questions
-- **When is a reply collected?** The spec doesn't say. Here the customer hands it over as soon as they get what it answers, so there's no second visit. If its addressee is at that landing too, it's delivered on that same turn, after it's collected.
+- **When is a reply collected?** The spec doesn't say. Here the customer hands it over as soon as they get what it answers, so there's no second visit. If its addressee is at that landing too, it's delivered on that same turn, after it's collected. If it had to wait for a later turn, only By Return's target would change, from 8 to 9.
 - **Does the day end?** The spec gives it no length, so a plan may run as long as it likes.
-- **Does the carrier have to go home?** Here the round ends with the last delivery, wherever that is.
+- **Does the carrier have to go home?** Here the round ends with the last delivery, wherever that is. Going home would raise eight of the nine targets.
+- **Should looking past the plan's end count as waiting?** Here it doesn't. The carrier is shown where the plan stops and delivers nothing more, and the next tile still goes at the end. So in Market Day, → shows Heron at your landing, yet the Flour stays in the bag and `1` is refused. The alternative is to fill the gap with wait tiles when a tile is placed, but then looking ahead would lengthen the plan.
+- **Should `q` ask first, or progress be saved?** Here it quits at once, though it's next to `w`, `a` and `1`, and every plan and record is lost.
+- **Should the game pause while the terminal is too small?** Here it asks for more room, but the keys and the playback carry on unseen.
 
 ## Rules that must always hold
 1. I can board a boat only when it's at my landing on that turn, and walk only where there's a towpath.
@@ -21,7 +24,7 @@
 - Handing over mail and changing boats take no time. Nothing changes hands between landings, even with the boat that you're riding.
 - Boarding a boat that stays moored for the next turn is the same as waiting.
 - No tile can be placed after the last delivery.
-- With the time cursor past the plan's end, the carrier is shown where the plan stops and delivers nothing more. The next tile still goes at the end.
 - The playback names each reply that goes into the bag. One that's delivered where it's collected is named once, as delivered.
 - An unfinished plan can be played. It gets no time, but is told whether the target can still be met.
-- Plans and best rounds last until the program quits. Nothing is saved, and watching the fastest round earns no record.
+- A round is recorded when its outcome is shown, so leaving the playback with Esc earns no record. Nor does watching the fastest round.
+- Plans and best rounds last until the program quits. Nothing is saved.

@@ -36,22 +36,25 @@ Proved, for every plan in any town:
 - A reply isn't delivered until you've met its writer and given them what it answers.
 - The target is the true minimum: one plan delivers everything by then, and none does so sooner.
 - "You can still meet the target" is said of an unfinished plan just when more tiles could meet it. "The target slipped away on turn N" names the stop where it could be met before your tile, and not after.
-- Each item that's delivered changes hands at just one stop, with its boat there. Those handovers, and no others, are picked for the timetable's check marks and the playback's words.
-- The playback skips no instant of the plan, and doesn't end by itself before the plan does.
+- Each item that's delivered changes hands at just one stop, with its boat there. Those deliveries, and no others, are picked for the timetable's check marks and the playback's words.
 
 Proved, for each action that the game has:
-- The open plan, and each one that's kept while you're in another puzzle, has its own puzzle's boats, mail and towpaths. Changing puzzles loses none of them.
+- The open plan, and each one that's kept while you're in another puzzle, has its own puzzle's boats, mail and towpaths. Changing puzzles or screens loses none of them.
+- A tile is placed just when the rules allow it and mail is left to deliver. It follows the tiles that have ended by the time cursor.
+- Taking back removes just the last tile, clearing removes them all, and undo goes back through every change in order.
 - A round is judged against its own puzzle's target, so it's perfect just when no plan finishes sooner.
 - A record only improves, and only to the verdict on your own plan for that puzzle.
-- Playing your round plays the plan on your desk, and a review is always of the plan as it now stands.
+- Playing your round plays the plan on your desk, showing the fastest plays one that meets the target, and a review is always of the plan as it now stands.
+- The playback skips no instant of the plan, pauses for only so long, and doesn't end by itself before the plan does.
+- The reason for refusing a tile is dropped when you leave the plan.
 
 The proofs stop short of the screen: they cover what's chosen to be shown, and not the drawing or the wording. They take a puzzle's loops and towpaths as they were read, and don't rule out a panic or a search that never ends.
 
 Only tested:
 - That you can't be stranded. The test tries every position that can be reached in each of the nine puzzles. The rules are proved to repeat with the boats' laps, so that covers plans of any length.
 - Reading the posted loops, and the towpaths from a map's drawing. Every map's towpaths are compared with a count by hand.
-- Which key does what, and that undo brings back the plan that you had.
-- All that's drawn or worded, including the names in a delivery, the place of each check mark, the verdict's headline and the row that a record is listed on.
+- Which key does what, the playback's timer, and where the time cursor goes.
+- All that's drawn or worded, including the names in a delivery, the replies that it tells of, the place of each check mark, the verdict's headline and the row that a record is listed on.
 
 Checked as a puzzle is loaded, and tested for all nine: that it can be finished within 60 turns, that its mail is for boats that it has, and that each reply answers an earlier item.
 
