@@ -1,9 +1,6 @@
 # Notes
 
 ## Open questions
-- **When is a reply collected?** The spec doesn't say. Here the customer hands it over as soon as they get what it answers, so there's no second visit. If its addressee is at that landing too, it's delivered on that same turn, after it's collected. If it had to wait for a later turn, only By Return's target would change, from 8 to 9.
-- **Does the day end?** The spec gives it no length, so a plan may run as long as it likes.
-- **Does the carrier have to go home?** Here the round ends with the last delivery, wherever that is. Going home would raise eight of the nine targets.
 - **Should looking past the plan's end count as waiting?** Here it doesn't. The carrier is shown where the plan stops and delivers nothing more, and the next tile still goes at the end. So in Market Day, → shows Heron at your landing, yet the Flour stays in the bag and `1` is refused. The alternative is to fill the gap with wait tiles when a tile is placed, but then looking ahead would lengthen the plan.
 - **Should `q` ask first, or progress be saved?** Here it quits at once, though it's next to `w`, `a` and `1`, and every plan and record is lost.
 - **Should the game pause while the terminal is too small?** Here it asks for more room, but the keys and the playback carry on unseen.
@@ -21,6 +18,9 @@
 
 ## Other rules
 - The round starts at landing A on turn 0, with every parcel in the bag.
+- A reply is collected as its original is delivered, and can be delivered on that same turn.
+- The day has no end, so a plan may be any length.
+- The round ends with the last delivery. The carrier needn't go home.
 - Handing over mail and changing boats take no time. Nothing changes hands between landings, even with the boat that you're riding.
 - Boarding a boat that stays moored for the next turn is the same as waiting.
 - No tile can be placed after the last delivery.
