@@ -3,6 +3,9 @@ import ./rules { Tile }
 import ./samples { delivery_turns, wander }
 import ./screen/timetable
 
+const left = "\x1b[D"
+const right = "\x1b[C"
+
 fn app_at_first_puzzle() -> App {
   var app = App.new()
   app.open(0)
@@ -221,4 +224,29 @@ test "tiles are offered only while planning, with a warning if they'd replace ot
   expect screen_after("b1\x1b[D").contains("replaces the plan from turn 2 on")
   expect screen_after("b1\x1b[D").contains("board for Chapel")
   expect not screen_after("b1\r").contains("From the")
+}
+
+test "looking ahead to Heron delivers the Flour, and offers a ride" {
+  var player = Player {}
+  screen = player.press("\x1b3{right}")
+  for shown in [
+    "1 of 4 delivered",
+    "✓ Flour",
+    "From the Abbey, turn 1",
+    "w  wait                +1",
+    "b  walk to Bakery      +2",
+    "1  board for Bakery    +2",
+  ] {
+    expect screen.contains(shown)
+  }
+
+  expect player.press(left).contains("0 of 4 delivered") and player.app.desk.plan.tiles.is_empty()
+}
+
+test "a boat that I've looked ahead to can be boarded, and one undo removes the waits too" {
+  boarded = "\x1b9{right}{right}1"
+  expect screen_after(boarded).contains("From the Gaol, turn 4")
+  expect screen_after(boarded) == screen_after("\x1b9ww1")
+  expect screen_after("{boarded}u") == screen_after("\x1b9")
+  expect screen_after("{boarded}u{right}{right}1\x7f") == screen_after("\x1b9ww")
 }
