@@ -250,3 +250,49 @@ test "a boat that I've looked ahead to can be boarded, and one undo removes the 
   expect screen_after("{boarded}u") == screen_after("\x1b9")
   expect screen_after("{boarded}u{right}{right}1\x7f") == screen_after("\x1b9ww")
 }
+
+fn player_with_plan(puzzle: u8, picks: [u8]) -> Player {
+  var player = Player {}
+  player.app.open(Int(puzzle) % puzzles.size)
+  _ = player.press(wander(player.app.level.blank_plan(), picks).tiles.map(key_for).join(""))
+  player
+}
+
+fn map_and_sidebar(screen: Str) -> Text { screen.lines()[1..15].join("\n") }
+
+type FewPicks = List<u8> where it.size <= 12
+type TurnsAhead = Int where 1 <= it <= 20
+
+test "looking ahead shows and places just what typing each wait would" (
+  puzzle: u8,
+  picks: FewPicks,
+  turns: TurnsAhead,
+  choice: u8,
+) {
+  var looker = player_with_plan(puzzle, picks), typist = player_with_plan(puzzle, picks)
+  placed = copy looker.app.desk.plan
+  cursor = placed.end().turn + turns
+
+  // Waits are refused after the last delivery, so the typist's cursor may have to catch up.
+  _ = typist.press("w".repeat(turns))
+  typed = typist.press(right.repeat(cursor - typist.app.desk.cursor))
+  expect map_and_sidebar(looker.press(right.repeat(turns))) == map_and_sidebar(typed)
+  expect looker.app.desk.plan.tiles == placed.tiles
+
+  waited = copy typist.app.desk.plan
+  tiles = looker.app.level.chart.landings.keys().map(to => Tile.walk(to))
+    + List.filled_by(placed.town.boats.size, boat => Tile.board(boat))
+    + [Tile.wait]
+  tile = tiles[choice % tiles.size]
+  (looked_at, typed_at) = (looker.press(key_for(tile)), typist.press(key_for(tile)))
+  if typist.app.desk.plan.tiles != waited.tiles or (tile is :wait and not placed.is_finished()) {
+    expect looker.app.desk.plan.tiles == typist.app.desk.plan.tiles
+    expect looker.app.desk.cursor == typist.app.desk.plan.end().turn
+    _ = looker.press("u")
+  } else {
+    expect looker.app.desk.cursor == cursor
+    expect waited.is_finished() or looked_at.lines()[21] == typed_at.lines()[21]
+  }
+
+  expect looker.app.desk.plan.tiles == placed.tiles
+}
