@@ -1,7 +1,6 @@
 # Notes
 
 ## Open questions
-- **Should looking past the plan's end count as waiting?** Here it doesn't. The carrier is shown where the plan stops and delivers nothing more, and the next tile still goes at the end. So in Market Day, → shows Heron at your landing, yet the Flour stays in the bag and `1` is refused. The alternative is to fill the gap with wait tiles when a tile is placed, but then looking ahead would lengthen the plan.
 - **Should `q` ask first, or progress be saved?** Here it quits at once, though it's next to `w`, `a` and `1`, and every plan and record is lost.
 - **Should the game pause while the terminal is too small?** Here it asks for more room, but the keys and the playback carry on unseen.
 
@@ -15,6 +14,7 @@
 7. I'm never stranded: whatever I've planned so far, the round can still be finished.
 8. My plans and records stay with their own puzzle, and a round is called perfect just when nobody could beat it there.
 9. What I'm told is true: whether I can still meet the target, when it slipped away, and what was delivered when.
+10. Looking never changes my plan, and looking ahead tells the truth: the mail and the tiles that I'm shown, and the plan that I get by placing one, are just as if I'd typed each wait myself.
 
 ## Other rules
 - The round starts at landing A on turn 0, with every parcel in the bag.
@@ -24,6 +24,9 @@
 - Handing over mail and changing boats take no time. Nothing changes hands between landings, even with the boat that you're riding.
 - Boarding a boat that stays moored for the next turn is the same as waiting.
 - No tile can be placed after the last delivery.
+- Past the end of an unfinished plan, a tile starts on the cursor's turn, after the waits that lead there. One undo removes them all, and Backspace one at a time. A refused tile adds nothing, and its reason is true of the cursor's turn.
+- If waiting alone would finish the round by the cursor's turn, a wait adds just the waits that finish it, and walking and boarding are refused.
+- Only the tiles that were placed are played and judged.
 - The playback names each reply that goes into the bag. One that's delivered where it's collected is named once, as delivered.
 - An unfinished plan can be played. It gets no time, but is told whether the target can still be met.
 - A round is recorded when its outcome is shown, so leaving the playback with Esc earns no record. Nor does watching the fastest round.

@@ -1,5 +1,5 @@
 // The state of the game. This module knows nothing about the screen.
-import ./desk { Command, Desk, can_place, changes_to, obeys }
+import ./desk { Command, Desk, can_place, changes_to, obeys, tiles_with }
 import ./level { Level, is_level_of, is_town_of }
 import ./playback { Playback, is_next_beat }
 import ./puzzles { puzzles }
@@ -124,8 +124,7 @@ pub fn App.close_help(edit self) { @shows_help = false }
 pub fn App.place(edit self, tile: Tile) {
   proved require @screen is :planning and not @shows_help
   claim if can_place(old @desk, tile) {
-    changes_to(old @desk, (old @desk.plan.tiles)[..old @desk.tiles_kept()] + [tile], @desk)
-      and @notice is none
+    changes_to(old @desk, tiles_with(old @desk, tile), @desk) and @notice is none
   } else {
     identical(@desk, old @desk) and @notice is not none
   }

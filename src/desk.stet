@@ -21,14 +21,14 @@ spec fn versions(tiles: [Tile], undos: [Undo]) -> [[Tile]] {
 // The plan's tiles as they are, and then as they were before each change that can be undone.
 pub spec fn history(desk: Desk) -> [[Tile]] { versions(desk.plan.tiles, desk.undos) }
 
-pub type Refusal = already_finished | not_allowed
+pub type Refusal = already_finished | waiting_finishes | not_allowed
 
 // What the player can do at the desk, other than place a tile.
 pub type Command = earlier | later | to_start | to_end | take_back | clear | undo
 
 pub fn Desk.new(take plan: Plan) -> Desk { Desk { plan } }
 
-// The next tile goes after this many, in place of the rest.
+// Placing a tile keeps this many, and replaces the rest.
 pub fn Desk.tiles_kept(self) -> Size {
   // They're the tiles that have ended by the cursor's turn.
   claim result < @plan.stops.size and @plan.stops[result].turn <= @cursor
@@ -38,28 +38,46 @@ pub fn Desk.tiles_kept(self) -> Size {
 }
 
 // Where the next tile starts from.
-pub fn Desk.here(self) -> read Stop { @plan.stops[@tiles_kept()] }
+pub fn Desk.here(self) -> Stop { @plan.stop_on(@cursor) }
+
+// Whether getting to the cursor takes waits that haven't been placed.
+pub fn Desk.is_looking_ahead(self) -> Bool {
+  @cursor > @plan.end().turn and not @plan.is_finished()
+}
 
 pub fn Desk.move_cursor(edit self, turns: Int) { @cursor = max(@cursor + turns, 0) }
 
-// The rules allow the tile after those that are kept, and there's still mail to deliver there.
+// The rules allow the tile at the cursor, and there's still mail to deliver there. Or else it's a
+// wait, and stands for the waits that would finish the round.
 pub spec fn can_place(desk: Desk, tile: Tile) -> Bool {
-  from = desk.plan.stops[desk.tiles_kept()]
-  not from.is_finished() and is_allowed(desk.plan.town.value, from, tile)
+  if desk.here().is_finished() {
+    desk.is_looking_ahead() and tile is :wait
+  } else {
+    is_allowed(desk.plan.town.value, desk.here(), tile)
+  }
+}
+
+// The plan up to the cursor and then the tile, though nothing goes after the last delivery.
+pub spec fn tiles_with(desk: Desk, tile: Tile) -> [Tile] {
+  so_far = desk.plan.up_to(desk.cursor)
+  if so_far.is_finished() { so_far.tiles } else { so_far.tiles + [tile] }
 }
 
 pub fn Desk.place(edit self, tile: Tile) {
   // A tile is refused only for a reason, and then the plan is left alone.
   claim succeeds == can_place(old self, tile)
   claim if fails { identical(self, old self) }
-  claim if succeeds {
-    changes_to(old self, (old @plan.tiles)[..old @tiles_kept()] + [tile], self)
+  claim if succeeds { changes_to(old self, tiles_with(old self, tile), self) }
+
+  var plan = @plan.up_to(@cursor)
+  if plan.is_finished() {
+    if not @is_looking_ahead() { fail Refusal.already_finished }
+    if tile is not :wait { fail Refusal.waiting_finishes }
+  } else {
+    plan = plan.followed_by(tile) else fail Refusal.not_allowed
   }
 
-  if @here().is_finished() { fail Refusal.already_finished }
-  kept = @tiles_kept()
-  longer = @plan.first_tiles(kept).followed_by(tile) else fail Refusal.not_allowed
-  @change_after(kept, longer)
+  @change_after(@tiles_kept(), plan)
 }
 
 // The plan now has these tiles, and one undo would bring back what there was before.

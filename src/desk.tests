@@ -6,11 +6,11 @@ fn desk_with(tiles: [Tile]) -> Desk {
   desk
 }
 
-test "after a look ahead, a tile still goes at the end of the plan" {
+test "after a look ahead, a tile follows waits up to the cursor" {
   var desk = desk_with([:wait])
   desk.move_cursor(20)
   desk.place(:walk('B'))
-  expect desk.plan.tiles == [:wait, :walk('B')] and desk.cursor == 3
+  expect desk.plan.tiles == List.filled(21, Tile.wait) + [Tile.walk('B')] and desk.cursor == 23
 }
 
 test "a tile replaces the one under the cursor, and those after it" {
@@ -20,14 +20,17 @@ test "a tile replaces the one under the cursor, and those after it" {
   expect desk.plan.tiles == [:wait, :board(0)]
 }
 
-test "looking ahead to a boat doesn't bring it to the landing" {
-  var desk = desk_with([])
-  desk.move_cursor(1)
+test "a boat can be boarded just when it's at the landing on the cursor's turn" {
+  var desk = desk_with([:wait])
+  desk.cursor = each(2..6)
   expect desk.place(:board(0)) fails :not_allowed
+  desk.cursor = 6
+  expect desk.place(:board(0)) succeeds
 }
 
 test "nothing goes after the last delivery" {
   var desk = desk_with([:wait, :board(0)])
+  desk.move_cursor(each(0, 3))
   expect desk.place(:wait) fails :already_finished
 }
 

@@ -63,6 +63,40 @@ pub fn Plan.stop_by(self, turn: Turn) -> Size {
   @stops.find_last_where(stop => stop.turn <= turn) else panic("a plan starts on turn 0")
 }
 
+// Returns the plan that a tile placed on this turn would follow. Past the end, the carrier waits
+// until that turn, or until the last of the mail is delivered if that's sooner.
+pub fn Plan.up_to(self, turn: Turn) -> Plan {
+  spec kept = @stop_by(turn)
+  claim identical(result.town, @town) and result.tiles.size >= kept
+  claim result.tiles[..kept] == @tiles[..kept] and result.stops[kept] == @stops[kept]
+  claim every at in kept..result.tiles.size {
+    result.tiles[at] is :wait and not result.stops[at].is_finished()
+  }
+
+  claim result.end().turn <= turn
+  claim if turn <= @end().turn {
+    result.tiles.size == kept
+  } else {
+    result.end().turn == turn or result.is_finished()
+  }
+
+  var plan = @first_tiles(@stop_by(turn))
+  if turn <= @end().turn { return plan }
+  while plan.end().turn < turn and not plan.is_finished() {
+    plan = plan.followed_by(:wait) else panic("waiting is always allowed")
+  }
+
+  plan
+}
+
+// Returns the stop that a tile placed on this turn would start from.
+pub fn Plan.stop_on(self, turn: Turn) -> Stop {
+  claim if @up_to(turn) returns so_far { result == so_far.end() }
+
+  // Every frame asks, so this copies the plan only if there are waits to add.
+  if turn <= @end().turn { @stops[@stop_by(turn)] } else { @up_to(turn).end() }
+}
+
 // The item is delivered at this stop, and wasn't before.
 pub spec fn changes_hands(plan: Plan, at: Int, item: Int) -> Bool {
   is_delivered_by(plan, at, item) and not is_delivered_by(plan, at - 1, item)

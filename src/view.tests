@@ -251,6 +251,32 @@ test "a boat that I've looked ahead to can be boarded, and one undo removes the 
   expect screen_after("{boarded}u{right}{right}1\x7f") == screen_after("\x1b9ww")
 }
 
+test "a tile that's refused after a look ahead adds no waits" {
+  var player = Player {}
+  screen = player.press("\x1b3{right}{right}1")
+  expect screen.contains("Heron isn't at the Abbey with you on turn 2.")
+  expect player.app.desk.plan.tiles.is_empty() and player.app.desk.cursor == 2
+  expect player.press("w") == screen_after("\x1b3www")
+}
+
+test "if waiting would finish the round, just those waits can be placed" {
+  var player = Player {}
+  turns = each(1, 3)
+  expect player.press("b1{right.repeat(turns)}{each("d", "2")}").lines()[21]
+    == "No need to walk or board: waiting would finish the round on turn 5."
+  expect player.app.desk.plan.end().turn == 4 and player.app.desk.cursor == 4 + turns
+  expect player.press(each("w", " ")) == screen_after("b1w") and player.app.desk.cursor == 5
+  expect player.press("\r\r").contains("A perfect round")
+}
+
+test "only the tiles that were placed are played and judged" {
+  var player = Player {}
+  _ = player.press("b1{right}\r")
+  screen = player.watch(49)
+  expect screen.contains("Mail still to deliver") and screen.contains("Turn 4")
+  expect player.app.records[0] is :unfinished
+}
+
 fn player_with_plan(puzzle: u8, picks: [u8]) -> Player {
   var player = Player {}
   player.app.open(Int(puzzle) % puzzles.size)

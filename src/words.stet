@@ -10,6 +10,9 @@ pub const ready = "Everything is delivered. Press Enter to play the round."
 
 pub fn refusal(level: Level, here: Stop, tile: Tile, why: Refusal) -> Text {
   if why is :already_finished { return ready }
+  if why is :waiting_finishes {
+    return "No need to walk or board: waiting would finish the round on turn {here.turn}."
+  }
 
   landing = level.chart.name(here.landing)
   match tile {

@@ -30,7 +30,7 @@ pub fn draw(
   frame.put_frame(0, 1, map.draw(level.chart, Scene(level.chart, plan, tick)))
 
   turn = tick / ticks_per_turn
-  for at, row in side_rows(level, plan.stops[plan.stop_by(turn)], offers_tiles) {
+  for at, row in side_rows(level, plan.stop_on(turn), offers_tiles) {
     frame.put_row(chart_columns + 2, at + 1, row)
   }
 
