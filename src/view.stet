@@ -92,10 +92,12 @@ fn planning(edit app: App) {
 
 fn advice(app: App) -> Run {
   if app.notice is some(notice) { return run(notice, warning) }
+  here = app.desk.here()
   if app.desk.tiles_kept() < app.desk.plan.tiles.size {
-    return run("A tile placed now replaces the plan from turn {app.desk.here().turn} on.")
+    return run("A tile placed now replaces the plan from turn {here.turn} on.")
   }
 
+  if app.desk.is_looking_ahead() { return run(words.look_ahead(here)) }
   if app.desk.plan.is_finished() { run(words.ready, success) } else { run(app.level.story) }
 }
 

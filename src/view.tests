@@ -269,6 +269,25 @@ test "if waiting would finish the round, just those waits can be placed" {
   expect player.press("\r\r").contains("A perfect round")
 }
 
+test "a look ahead says that it's only if I wait, even beside a refusal" {
+  expect screen_after("\x1b3{right}{each("", "2")}").contains("Only if you wait until turn 1")
+  expect screen_after("\x1b3{right}").lines()[21]
+    == "A tile placed now starts on turn 1, and adds the waits (..) before it."
+}
+
+test "a look ahead says on which turn waiting would finish the round" {
+  screen = screen_after("b1{right}{right}{right}")
+  expect screen.contains("Turn 7") and screen.contains("Only if you wait until turn 5")
+  expect screen.lines()[18] == "@ Plan      Awalk»Bon 1►C..C"
+  expect screen.lines()[21]
+    == "Waiting would finish the round on turn 5. Press w to wait until then."
+}
+
+test "no waits are supposed inside a plan, after a finished one or once it's played" {
+  screen = screen_after(each("b1", "b1{left}", "b1w{right}", "b1{right}\r", "b1{right}\r\r"))
+  expect not screen.contains("if you wait") and not screen.contains("..")
+}
+
 test "only the tiles that were placed are played and judged" {
   var player = Player {}
   _ = player.press("b1{right}\r")
@@ -302,7 +321,9 @@ test "looking ahead shows and places just what typing each wait would" (
   // Waits are refused after the last delivery, so the typist's cursor may have to catch up.
   _ = typist.press("w".repeat(turns))
   typed = typist.press(right.repeat(cursor - typist.app.desk.cursor))
-  expect map_and_sidebar(looker.press(right.repeat(turns))) == map_and_sidebar(typed)
+  looked = looker.press(right.repeat(turns))
+  expect map_and_sidebar(looked) == map_and_sidebar(typed)
+  expect looked.contains("Only if you wait") == not placed.is_finished()
   expect looker.app.desk.plan.tiles == placed.tiles
 
   waited = copy typist.app.desk.plan

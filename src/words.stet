@@ -8,6 +8,15 @@ import ./verdict { Verdict, is_in_reach, judge, slips_away_at, wrong_turning }
 
 pub const ready = "Everything is delivered. Press Enter to play the round."
 
+// `here` is where waiting would leave the carrier.
+pub fn look_ahead(here: Stop) -> Text {
+  if here.is_finished() {
+    "Waiting would finish the round on turn {here.turn}. Press w to wait until then."
+  } else {
+    "A tile placed now starts on turn {here.turn}, and adds the waits (..) before it."
+  }
+}
+
 pub fn refusal(level: Level, here: Stop, tile: Tile, why: Refusal) -> Text {
   if why is :already_finished { return ready }
   if why is :waiting_finishes {

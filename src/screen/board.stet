@@ -1,5 +1,5 @@
 // Lays out the screen on which a puzzle is played.
-import extra/tui { Frame, Run }
+import extra/tui { Frame, Run, Style }
 import /src/chart { chart_columns }
 import /src/level { Level }
 import /src/plan { Plan }
@@ -30,7 +30,14 @@ pub fn draw(
   frame.put_frame(0, 1, map.draw(level.chart, Scene(level.chart, plan, tick)))
 
   turn = tick / ticks_per_turn
-  for at, row in side_rows(level, plan.stop_on(turn), offers_tiles) {
+  here = plan.stop_on(turn)
+  if here.turn > plan.end().turn {
+    // This isn't on the message's row, where a refusal would hide it.
+    proviso = " Only if you wait until turn {here.turn} "
+    frame.put((board_columns - proviso.size) / 2, 0, proviso, Style { reverse: true })
+  }
+
+  for at, row in side_rows(level, here, offers_tiles) {
     frame.put_row(chart_columns + 2, at + 1, row)
   }
 

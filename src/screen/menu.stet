@@ -30,8 +30,9 @@ const help = [
   ("", "call. Type it again to stay aboard."),
   ("", ""),
   ("Time", "← and → move the time cursor, and Home and End go to the ends of"),
-  ("", "the plan. A tile goes at the end, but if the cursor is inside the"),
-  ("", "plan, it replaces the tiles from there on. u undoes that."),
+  ("", "the plan. Inside the plan, a tile replaces those from there on."),
+  ("", "Past its end, you see how things would be if you waited (..), and"),
+  ("", "a tile adds those waits before it. One u undoes either."),
 ]
 
 pub fn draw(selected: Size, records: [Verdict]) -> Frame {

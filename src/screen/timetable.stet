@@ -3,7 +3,7 @@ import extra/tui { Frame, Style }
 import /src/plan { Plan, changes_hands }
 import /src/rules { Tile }
 import /src/town { Turn, is_moored }
-import ./look { boat_style, carrier_style, ink, landing_style, sand, strong }
+import ./look { boat_style, carrier_style, ink, landing_style, muted, sand, strong }
 
 const label_columns = 11
 const turn_columns = 3
@@ -21,6 +21,7 @@ pub fn draw(plan: Plan, cursor: Turn) -> Frame {
   }
 
   draw_tiles(edit grid, plan, first)
+  draw_unplaced_waits(edit grid, plan, first, plan.stop_on(cursor).turn)
 
   var frame = Frame.new((timetable_columns, grid.rows))
   frame.put_frame(label_columns, 0, grid)
@@ -89,6 +90,14 @@ fn draw_tiles(edit grid: Frame, plan: Plan, first: Turn) {
       (if long.char_count() <= width { long } else { short }).pad_end(width),
       style,
     )
+  }
+}
+
+// They're dotted, so that they can be told from placed tiles without color.
+fn draw_unplaced_waits(edit grid: Frame, plan: Plan, first: Turn, until: Turn) {
+  end = plan.end()
+  for turn in max(end.turn + 1, first)..=until {
+    grid.put((turn - first) * turn_columns - 1, grid.rows - 1, "..{end.landing}", muted)
   }
 }
 

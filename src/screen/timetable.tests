@@ -24,6 +24,13 @@ test "a tile that ends on the first turn in view still leads up to its stop" {
   expect rows([:wait, :wait], 15)[3].starts_with("@ Plan     zAzzA")
 }
 
+test "waits that aren't placed are dotted, and their deliveries aren't checked off" {
+  shown = draw(Level(puzzles[2]).blank_plan(), 2).text()
+  expect shown.lines()[4].trim_end() == "@ Plan      A..A..A" and not shown.contains("✓")
+  expect rows([:wait], 3)[3].trim_end() == "@ Plan      AzzA..A..A"
+  expect rows([:wait], 40)[3].trim_end() == "@ Plan     .A{"..A".repeat(14)}"
+}
+
 test "each boat's row is its loop, with a check mark just where it gets mail" (
   puzzle: u8,
   picks: [u8; 40],
@@ -48,7 +55,7 @@ test "each boat's row is its loop, with a check mark just where it gets mail" (
 }
 
 // The whole of the plan's row from turn 0, with three columns for each turn.
-fn unscrolled_row(plan: Plan) -> Text {
+fn unscrolled_row(plan: Plan, cursor: Turn) -> Text {
   var row = " A"
   for at, tile in plan.tiles {
     next = plan.stops[at + 1]
@@ -62,7 +69,9 @@ fn unscrolled_row(plan: Plan) -> Text {
     row = "{row.pad_end(1 + 3 * next.turn)}{next.landing}"
   }
 
-  row
+  // The first choice is always to wait.
+  waited = wander(plan, List.filled(max(cursor - plan.end().turn, 0), u8(0)))
+  row + "..{plan.end().landing}".repeat(waited.tiles.size - plan.tiles.size)
 }
 
 test "the plan's row has every stop and tile in view, under its own turn" (
@@ -74,7 +83,7 @@ test "the plan's row has every stop and tile in view, under its own turn" (
   now = Int(cursor) % (plan.end().turn + 10)
   first = max(now - 14, 0)
   shown = draw(plan, now).text().lines().map(line => line.pad_end(80))
-  whole = unscrolled_row(plan).pad_end(3 * first + 69).char_list()
+  whole = unscrolled_row(plan, now).pad_end(3 * first + 69).char_list()
   expect shown[plan.town.boats.size + 1].char_list()[11..] == whole[3 * first..3 * first + 69]
   expect shown[0][11..].words().map(turn => "{turn}")
     == List.filled_by(23, column => "{(first + column) % 100}")
