@@ -30,6 +30,11 @@ fn Player.watch(edit self, beats: Int) -> Text {
   @press("")
 }
 
+fn Player.resize(edit self, columns: Int, rows: Int) -> Text {
+  @session.resize((columns, rows))
+  @press("")
+}
+
 fn screen_after(keys: Str) -> Text {
   var player = Player {}
   player.press(keys)
@@ -342,4 +347,22 @@ test "looking ahead shows and places just what typing each wait would" (
   }
 
   expect looker.app.desk.plan.tiles == placed.tiles
+}
+
+test "keys do nothing in a small terminal, then or later" {
+  var player = Player {}
+  before = player.press("b1")
+  _ = player.resize(60, 20)
+  _ = player.press("x{left}\x1b3")
+  expect player.resize(80, 24) == before
+  expect player.app.desk.plan.tiles.size == 2 and player.app.desk.cursor == 4
+}
+
+test "the playback stands still in a small terminal, and then goes on" {
+  var player = Player {}
+  before = player.press("b1w\r")
+  _ = player.resize(60, 20)
+  _ = player.watch(20s.ms() / beat.ms())
+  expect player.resize(80, 24) == before
+  expect player.watch(16).contains("Seeds delivered to Heron.")
 }
