@@ -366,3 +366,42 @@ test "the playback stands still in a small terminal, and then goes on" {
   expect player.resize(80, 24) == before
   expect player.watch(16).contains("Seeds delivered to Heron.")
 }
+
+// Every kind of screen, and keys that get there with a plan to lose.
+table Showing | keys: Str {
+  list        | "b1\x1b"
+  help        | "b1?"
+  plan        | "b1\x1b[C"
+  refusal     | "b2"
+  playback    | "b1w\r"
+  outcome     | "b1w\r\r"
+  fastest     | "w\r\rs"
+}
+
+const game_keys: List<Text> = "abcdwxusny1239? \r\t\x7f\x1b".char_list().map(key => "{key}")
+  + "ABCDHF".char_list().map(key => "\x1b[{key}")
+
+fn game_key(pick: u8) -> Str { game_keys[pick % game_keys.size] }
+
+data SmallSize { columns: u8, rows: u8 } where columns < 80 or rows < 24
+
+test "nothing changes on any screen while the terminal is too small" (
+  showing: Showing,
+  size: SmallSize,
+  picks: [u8; 12],
+) {
+  var player = Player {}
+  screen = player.press(showing.keys)
+  app = copy player.app
+
+  // The first key and beat arrive along with the new size, before anything is redrawn.
+  player.session.resize((Int(size.columns), Int(size.rows)))
+  for pick in picks {
+    player.session.advance(beat)
+    small = player.press(game_key(pick))
+    expect player.app == app and not small.contains("Enter")
+  }
+
+  player.session.advance(20s)
+  expect player.resize(80, 24) == screen and player.app == app
+}
