@@ -2,7 +2,6 @@
 
 ## Open questions
 - **Should `q` ask first, or progress be saved?** Here it quits at once, though it's next to `w`, `a` and `1`, and every plan and record is lost.
-- **Should the game pause while the terminal is too small?** Here it asks for more room, but the keys and the playback carry on unseen.
 
 ## Rules that must always hold
 1. I can board a boat only when it's at my landing on that turn, and walk only where there's a towpath.
@@ -15,6 +14,7 @@
 8. My plans and records stay with their own puzzle, and a round is called perfect just when nobody could beat it there.
 9. What I'm told is true: whether I can still meet the target, when it slipped away, and what was delivered when.
 10. Looking never changes my plan, and looking ahead tells the truth: the mail and the tiles that I'm shown, and the plan that I get by placing one, are just as if I'd typed each wait myself.
+11. No plan, cursor, undo, playback or record changes while the terminal is too small.
 
 ## Other rules
 - The round starts at landing A on turn 0, with every parcel in the bag.
@@ -30,4 +30,5 @@
 - The playback names each reply that goes into the bag. One that's delivered where it's collected is named once, as delivered.
 - An unfinished plan can be played. It gets no time, but is told whether the target can still be met.
 - A round is recorded when its outcome is shown, so leaving the playback with Esc earns no record. Nor does watching the fastest round.
+- Below 80 by 24, keys do nothing, then or later, except to quit. With room again, the game goes on from exactly where it was.
 - Plans and best rounds last until the program quits. Nothing is saved.

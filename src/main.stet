@@ -21,7 +21,8 @@ fn run_on_screen(edit app: App) -> ui.Ending {
     // Esc and a quick second key are two keys, since nothing here uses Alt.
     options = ui.Options { uses_alt: false, uses_mouse: false }
     ui.run(edit app, options, (edit draft, edit provider) => with ui.View = edit provider {
-      view.show(edit draft)
+      (columns, rows) = screen.size()
+      view.show(edit draft, columns, rows)
     })
   })
 

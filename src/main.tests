@@ -19,6 +19,16 @@ test "q quits, and the terminal is put back" {
   expect Stdout.out.contains("bakery")
 }
 
+test "a key that's typed while the terminal is too small doesn't open a puzzle" {
+  run_as_written()
+  Terminal.after(1s, 60, 20)
+  Stdin.after(2s, "\r")
+  Terminal.after(3s, 80, 24)
+  Stdin.after(4s, "q")
+  expect main() == 0
+  expect Stdout.out.contains("paused") and not Stdout.out.contains("Mailbag")
+}
+
 test "Ctrl-C isn't a success" {
   run_as_written()
   Stdin.after(1s, "\x03")

@@ -19,8 +19,13 @@ const planning_keys = [
   "Backspace:take back|u:undo|x:clear|Esc:puzzles|?:help|q:quit",
 ]
 
-pub fn show(edit app: App) {
+// A screen that isn't shown gets no keys or beats, which is what pauses the game. The caller gives
+// the terminal's size because `ui.with_size` lags behind a resize, and would let one beat through.
+pub fn show(edit app: App, columns: Int, rows: Int) {
+  claim if columns < 80 or rows < 24 { identical(app, old app) }
+
   match app.screen {
+    _ if columns < board_columns or rows < board_rows => ask_for_room()
     _ if app.shows_help => help(edit app)
     :menu => choosing(edit app)
     :planning => planning(edit app)
@@ -37,6 +42,11 @@ fn is_typed(letter: Char) -> Bool {
 }
 
 fn is_number_typed(number: Size) -> Bool { ui.is_pressed(:char(Char("0123456789"[number]))) }
+
+fn ask_for_room() {
+  ui.text("Please make the terminal at least {board_columns} by {board_rows}, or press q to quit.")
+  ui.text("The game is paused.")
+}
 
 fn help(edit app: App) {
   page(["Esc:back|q:quit"], menu.draw_help)
@@ -147,21 +157,16 @@ fn race_bar(name: Str, finish: Turn, longest: Turn, style: Style) {
 // Shows a frame in the middle of the terminal, with its keys on the last rows. A row of keys is
 // written as "key:meaning|key:meaning".
 fn page(keys: [Str], draw: fn() -> Frame) {
-  ui.with_size((columns, rows) => {
-    if columns < board_columns or rows < board_rows {
-      return ui.text(
-        "Please make the terminal at least {board_columns} by {board_rows}, or press q to quit."
-      )
+  ui.canvas((edit screen) => {
+    var frame = draw()
+    for at, row in keys {
+      frame.put_row(0, board_rows - keys.size + at, key_hints(row))
     }
 
-    ui.canvas((edit screen) => {
-      var frame = draw()
-      for at, row in keys {
-        frame.put_row(0, board_rows - keys.size + at, key_hints(row))
-      }
-
-      screen.put_frame((columns - board_columns) / 2, (rows - board_rows) / 2, frame)
-    })
+    // Just after the terminal grows, there's one unseen pass in which the canvas is still small.
+    left_margin = max(screen.columns - board_columns, 0) / 2
+    top_margin = max(screen.rows - board_rows, 0) / 2
+    screen.put_frame(left_margin, top_margin, frame)
   })
 }
 

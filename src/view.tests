@@ -12,13 +12,21 @@ fn app_at_first_puzzle() -> App {
   app
 }
 
-type Player { app: App = app_at_first_puzzle(), session: ui.Session = ui.Session.new((80, 24)) }
+type Player {
+  app: App = app_at_first_puzzle(),
+  size: (Int, Int) = (80, 24),
+  session: ui.Session = ui.Session.new((80, 24)),
+}
 
 // Returns the text on the screen after these keys are typed.
 fn Player.press(edit self, keys: Str) -> Text {
+  @session.resize(@size)
   @session.send_keys(keys, uses_alt: false)
+  (columns, rows) = @size
   edit app = @app
-  @session.render((edit provider) => with ui.View = edit provider { show(edit app) }).text()
+  @session
+    .render((edit provider) => with ui.View = edit provider { show(edit app, columns, rows) })
+    .text()
 }
 
 fn Player.watch(edit self, beats: Int) -> Text {
@@ -31,7 +39,7 @@ fn Player.watch(edit self, beats: Int) -> Text {
 }
 
 fn Player.resize(edit self, columns: Int, rows: Int) -> Text {
-  @session.resize((columns, rows))
+  @size = (columns, rows)
   @press("")
 }
 
@@ -201,7 +209,7 @@ test "help goes back to where it was opened" {
 }
 
 test "a small terminal asks for more room" (columns: u8, rows: u8) {
-  var player = Player { session: ui.Session.new((Int(columns), Int(rows))) }
+  var player = Player { size: (Int(columns), Int(rows)) }
   screen = player.press("")
   expect screen.contains("Mailbag") == (columns >= 80 and rows >= 24)
   if columns >= 40 and rows >= 2 {
@@ -395,7 +403,7 @@ test "nothing changes on any screen while the terminal is too small" (
   app = copy player.app
 
   // The first key and beat arrive along with the new size, before anything is redrawn.
-  player.session.resize((Int(size.columns), Int(size.rows)))
+  player.size = (Int(size.columns), Int(size.rows))
   for pick in picks {
     player.session.advance(beat)
     small = player.press(game_key(pick))
