@@ -1,7 +1,7 @@
 # Notes
 
 ## Open questions
-- **Should `q` ask first, or progress be saved?** Here it quits at once, though it's next to `w`, `a` and `1`, and every plan and record is lost.
+- **Should `q` also ask when a cleared plan could still be undone?** Here only tiles and records count, so with no other work, `x` and then `q` quits at once.
 
 ## Rules that must always hold
 1. I can board a boat only when it's at my landing on that turn, and walk only where there's a towpath.
@@ -14,7 +14,7 @@
 8. My plans and records stay with their own puzzle, and a round is called perfect just when nobody could beat it there.
 9. What I'm told is true: whether I can still meet the target, when it slipped away, and what was delivered when.
 10. Looking never changes my plan, and looking ahead tells the truth: the mail and the tiles that I'm shown, and the plan that I get by placing one, are just as if I'd typed each wait myself.
-11. No plan, cursor, undo, playback or record changes while the terminal is too small.
+11. No plan, cursor, undo, playback or record changes while the terminal is too small, or while I'm being asked whether to quit.
 
 ## Other rules
 - The round starts at landing A on turn 0, with every parcel in the bag.
@@ -32,3 +32,6 @@
 - A round is recorded when its outcome is shown, so leaving the playback with Esc earns no record. Nor does watching the fastest round.
 - Below 80 by 24, keys do nothing, then or later, except to quit. With room again, the game goes on from exactly where it was.
 - Plans and best rounds last until the program quits. Nothing is saved.
+- If any puzzle has a tile in its plan, or a record, `q` asks first, and says how many plans and records would be lost. Otherwise it quits at once. That holds on every screen, and in a terminal that's too small.
+- At that question, `y` or `Y` quits. Any other key, even `q` or Ctrl-Z, closes it and does nothing else. Pasted text isn't an answer.
+- Ctrl-C always ends the program at once.
