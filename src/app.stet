@@ -13,6 +13,7 @@ pub type Screen = menu | planning | playing(Playback) | outcome(review: Text)
 pub type App {
   pub readonly screen: Screen = :menu,
   pub readonly shows_help: Bool = false,
+  pub readonly asks_to_quit: Bool = false,
   // The position of the puzzle that's selected.
   pub readonly puzzle: Size = 0,
   pub readonly level: Level,
@@ -31,6 +32,7 @@ pub type App {
   claim every puzzle, desk in @shelved {
     puzzle < puzzles.size and is_town_of(puzzles[puzzle], desk.plan.town.value)
   }
+  claim not @shelved.has(@puzzle)
   // What's playing is this puzzle's round, and a review is of the plan as it now stands.
   claim match @screen {
     :menu | :planning => true
@@ -38,7 +40,7 @@ pub type App {
       identical(playback.plan, @desk.plan) or identical(playback.plan, @level.best)
     :outcome(review) => review == words.review(@level, @desk.plan)
   }
-  // A refusal is kept only while it's on show, so the player never comes back to an old one.
+  // A refusal is dropped on leaving the plan, so the player never comes back to an old one.
   claim if @notice is not none { @screen is :planning and not @shows_help }
   // No work is lost: a plan, its cursor and what can be undone change only while it's being edited.
   claim every method {
@@ -120,6 +122,31 @@ pub fn App.open_help(edit self) {
 }
 
 pub fn App.close_help(edit self) { @shows_help = false }
+
+pub fn App.ask_to_quit(edit self) { @asks_to_quit = true }
+
+pub fn App.keep_playing(edit self) { @asks_to_quit = false }
+
+// They differ in nothing but whether the player is being asked to quit.
+pub spec fn is_same_game(app: App, other: App) -> Bool {
+  identical(app, App { ..other, asks_to_quit: app.asks_to_quit })
+}
+
+// How many puzzles have a tile in their plan.
+pub fn App.plan_count(self) -> Int {
+  shelved = @shelved.count((_, desk) => not desk.plan.tiles.is_empty())
+  if @desk.plan.tiles.is_empty() { shelved } else { shelved + 1 }
+}
+
+pub fn App.record_count(self) -> Int { @records.count(record => record is not :unfinished) }
+
+pub fn App.has_work_to_lose(self) -> Bool {
+  claim result == any puzzle, record in @records {
+    record is not :unfinished or (desk_of(self, puzzle) is some(desk) and desk.plan.tiles.size > 0)
+  }
+
+  @plan_count() > 0 or @record_count() > 0
+}
 
 pub fn App.place(edit self, tile: Tile) {
   proved require @screen is :planning and not @shows_help

@@ -35,6 +35,14 @@ test "Ctrl-C isn't a success" {
   expect main() == 130
 }
 
+test "at the question, y quits and Ctrl-C still interrupts" {
+  run_as_written()
+  (answer, exit_code) = each(("y", 0), ("\x03", 130))
+  Stdin.after(1s, "\rbq")
+  Stdin.after(2s, answer)
+  expect main() == exit_code and Stdout.out.contains("Quit?")
+}
+
 test "the terminal is put back after SIGTERM" {
   run_as_written()  // If the signal were lost, the program would rightly keep running.
   Signals.after(1s, :term)

@@ -1,7 +1,7 @@
 // What the screen shows, and what each key does.
 import extra/term_ui as ui
 import extra/tui { Frame, Run, Style }
-import ./app { App }
+import ./app { App, is_same_game }
 import ./playback { Playback, beat }
 import ./puzzles { puzzles }
 import ./scene { ticks_per_turn }
@@ -12,6 +12,7 @@ import ./town { Turn }
 import ./verdict { judge }
 import ./words
 
+const dialog_columns = 66
 const race_bar_columns = 30
 
 const planning_keys = [
@@ -22,10 +23,15 @@ const planning_keys = [
 // A screen that isn't shown gets no keys or beats, which is what pauses the game. The caller gives
 // the terminal's size because `ui.with_size` lags behind a resize, and would let one beat through.
 pub fn show(edit app: App, columns: Int, rows: Int) {
-  claim if columns < 80 or rows < 24 { identical(app, old app) }
+  claim if columns < 80 or rows < 24 or old app.asks_to_quit { is_same_game(app, old app) }
 
+  // No work is lost without the player being asked.
+  claim if ui.quit called { old app.asks_to_quit or not app.has_work_to_lose() }
+
+  has_room = columns >= board_columns and rows >= board_rows
+  if app.asks_to_quit { return quitting(edit app, has_room) }
   match app.screen {
-    _ if columns < board_columns or rows < board_rows => ask_for_room()
+    _ if not has_room => ask_for_room()
     _ if app.shows_help => help(edit app)
     :menu => choosing(edit app)
     :planning => planning(edit app)
@@ -33,7 +39,36 @@ pub fn show(edit app: App, columns: Int, rows: Int) {
     :outcome(review) => outcome(edit app, review)
   }
 
-  if is_typed('q') { ui.quit() }
+  if is_typed('q') { quit_or_ask(edit app) }
+}
+
+fn quit_or_ask(edit app: App) {
+  if app.has_work_to_lose() { app.ask_to_quit() } else { ui.quit() }
+}
+
+fn quitting(edit app: App, has_room: Bool) {
+  loss = words.loss(app.plan_count(), app.record_count())
+  keys = key_hints("y:quit|any other key:keep playing")
+  if has_room {
+    ui.dialog("quit", "Quit?", width: :fixed(dialog_columns), gap: 1, () => {
+      ui.text(loss)
+      ui.styled_text(keys)
+    })
+  } else {
+    ui.text("Quit? {loss}")
+    ui.styled_text(keys)
+  }
+
+  ui.intercept_keys(event => {
+    match event {
+      :key(:char('c'), :ctrl) => return false
+      :key(:char('y' | 'Y'), :plain) => ui.quit()
+      :key(_, _) => app.keep_playing()
+      else => return false
+    }
+
+    true
+  })
 }
 
 // Landings are shown in capitals, so a letter works in either case.
@@ -127,7 +162,7 @@ fn outcome(edit app: App, review: Str) {
   target = app.level.target()
   verdict = judge(app.level, app.desk.plan)
   page([], () => board.draw(app.level, app.desk.plan, finish * ticks_per_turn, run("")))
-  ui.dialog("outcome", words.headline(verdict), width: :fixed(66), gap: 1, () => {
+  ui.dialog("outcome", words.headline(verdict), width: :fixed(dialog_columns), gap: 1, () => {
     if verdict is not :unfinished {
       ui.column(() => {
         race_bar(
@@ -145,7 +180,7 @@ fn outcome(edit app: App, review: Str) {
     if ui.is_pressed(:enter) or ui.is_pressed(:escape) { app.show_plan() }
     if is_typed('s') { app.play_fastest() }
     if is_typed('n') { app.move_on() }
-    if is_typed('q') { ui.quit() }
+    if is_typed('q') { quit_or_ask(edit app) }
   })
 }
 

@@ -413,3 +413,86 @@ test "nothing changes on any screen while the terminal is too small" (
   player.session.advance(20s)
   expect player.resize(80, 24) == screen and player.app == app
 }
+
+// Returns what q says would be lost after these keys, or none if it quits at once.
+fn loss_after(keys: Str) -> Text? {
+  var player = Player {}
+  screen = player.press("{keys}q")
+  if player.session.has_quit() { return none }
+  (_, some(loss)) = screen.cut_text("You'd lose ") else panic("q neither quit nor asked")
+  loss.cut(',').0
+}
+
+test loss_after {
+  "\x1b"                => none
+  "?"                   => none
+  "\x1b2\x1b3{right}"   => none
+  "bx"                  => none
+  "\r\r"                => none
+  "\r\rs"               => none
+  "b"                   => "1 plan"
+  "b\x1b2"              => "1 plan"
+  "b\x1b2w\x1b3\x1b1"   => "2 plans"
+  "b1w\r"               => "1 plan"
+  "b1w\r\r"             => "1 plan and 1 record"
+  "b1d\r\r\rx\x1b2"     => "1 record"
+  "b1d\r\rnb1w2\r\r\rx" => "1 plan and 2 records"
+}
+
+test "only y quits from the question" {
+  var player = Player {}
+  list = player.press("b\x1b")
+  expect player.press(each("q", "Q")).contains("Quit?")
+  expect player.press("2") == list
+  expect player.press("qq") == list
+  expect player.press("y") == list and not player.session.has_quit()
+  _ = player.press(each("qy", "qY"))
+  expect player.session.has_quit()
+}
+
+test "a control key closes the question, and a paste doesn't answer it" {
+  var player = Player {}
+  plan = player.press("b")
+  expect player.press("q\x1b[200~y\x1b[201~").contains("Quit?")
+  expect player.press(each("\x19", "\x1a", "\x1bOP")) == plan and not player.session.has_quit()
+}
+
+test "the question is asked and answered in a small terminal" {
+  var player = Player {}
+  plan = player.press("b")
+  small = player.resize(60, each(20, 2))
+  expect player.press("q").lines()[..2].map(row => row.trim_end())
+    == ["Quit? You'd lose 1 plan, since nothing is saved.", "y quit   any other key keep playing"]
+  expect player.press("x") == small
+  expect player.resize(80, 24) == plan
+  _ = player.resize(60, 20)
+  _ = player.press("qy")
+  expect player.session.has_quit()
+}
+
+test "on any screen, nothing changes during the question or by the key that closes it" (
+  showing: Showing,
+  size: SmallSize?,
+  pick: u8,
+) {
+  var player = Player {}
+  screen = player.press(showing.keys)
+  app = copy player.app
+  if size is some(small) { _ = player.resize(small.columns, small.rows) }
+  question = player.press("q")
+  expect player.app.asks_to_quit and player.watch(3) == question
+
+  _ = player.press(game_key(pick))
+  expect player.session.has_quit() == (game_key(pick) == "y")
+  expect player.session.has_quit() or (player.app == app and player.resize(80, 24) == screen)
+}
+
+test "the playback goes on from where it was after the question" {
+  var asked = Player {}, undisturbed = Player {}
+  _ = (asked.press("b1w\r"), undisturbed.press("b1w\r"))
+  _ = asked.watch(5)
+  _ = asked.press("q")
+  _ = asked.watch(100)
+  _ = asked.press("\r")
+  expect asked.watch(5) == undisturbed.watch(10) and asked.app == undisturbed.app
+}

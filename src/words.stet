@@ -33,6 +33,15 @@ pub fn refusal(level: Level, here: Stop, tile: Tile, why: Refusal) -> Text {
   }
 }
 
+pub fn loss(plans: Int, records: Int) -> Text {
+  require plans > 0 or records > 0
+
+  var lost = List<Text>()
+  if plans > 0 { lost.push(plans.with_noun("plan", "plans")) }
+  if records > 0 { lost.push(records.with_noun("record", "records")) }
+  "You'd lose {lost.join(" and ")}, since nothing is saved."
+}
+
 // Tells what happens at this stop of a round that's playing.
 pub fn commentary(level: Level, plan: Plan, at: Size) -> Text {
   // It tells of a delivery just when there is one, and of just the mail that changes hands there.

@@ -60,6 +60,8 @@ fn main() {
   terminal.add("\r\r".bytes)
   wait_for(terminal, edit screen, "Mail still to deliver")
   terminal.add("q".bytes)
+  wait_for(terminal, edit screen, "You'd lose 9 plans and 9 records")
+  terminal.add("y".bytes)
 
   // Read to the end, since it can't end while the terminal's buffer is full.
   while tasks.limit_waits(10s, () => terminal.next()) is not none {}
