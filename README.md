@@ -11,7 +11,7 @@ Turn 5      0  1  2  3  4  5  6  7  8  9 10
 
 ## Playing
 
-It needs a terminal of at least 80 by 24.
+It needs a terminal of at least 80 by 24, and pauses in a smaller one.
 
     stet build
     tmp/main
@@ -23,10 +23,13 @@ Press Enter to open the first puzzle. Then `b`, `1` and `w` make the plan above,
 | a landing's letter | Walk there along a towpath |
 | `w` or Space | Wait a turn |
 | a boat's number | Board it, and ride to its next call |
-| ← → Home End | Move the time cursor. A tile placed inside the plan replaces the rest of it |
+| ← → Home End | Move the time cursor. A tile placed inside the plan replaces the rest of it, and one placed past its end adds the waits that lead there |
 | Backspace, `x`, `u` | Take back the last tile, clear the plan, undo |
 | Enter | Play the round. Afterward, `s` shows the fastest and `n` goes to the next puzzle |
-| Esc, `?`, `q` | The list of puzzles, the rules, quit |
+| Esc, `?` | The list of puzzles, the rules |
+| `q` | Quit. Nothing is saved, so it asks first if you have a plan or a record: `y` quits, and any other key goes back. Ctrl-C doesn't ask |
+
+With the cursor past the end of an unfinished plan, the map, the mailbag and the tiles on offer show how things would be if you waited. Those waits are dotted in the plan's row, as in `A..A`. Until you place a tile, they earn no check marks, and Enter doesn't play them.
 
 ## What's checked
 
@@ -34,13 +37,15 @@ Proved, for every plan in any town:
 - You can board a boat just when its posted loop has it at your landing on that turn, and walk just where the town has a towpath.
 - Mail in your bag is delivered when you share a landing with its boat, and never otherwise.
 - A reply isn't delivered until you've met its writer and given them what it answers.
+- Looking past the end of a plan keeps its tiles and supposes only waits, up to the cursor's turn or the last delivery, whichever is first. They keep the same rules as waits that you type.
 - The target is the true minimum: one plan delivers everything by then, and none does so sooner.
 - "You can still meet the target" is said of an unfinished plan just when more tiles could meet it. "The target slipped away on turn N" names the stop where it could be met before your tile, and not after.
 - Each item that's delivered changes hands at just one stop, with its boat there. Those deliveries, and no others, are picked for the timetable's check marks and the playback's words.
 
 Proved, for each action that the game has:
 - The open plan, and each one that's kept while you're in another puzzle, has its own puzzle's boats, mail and towpaths. Changing puzzles or screens loses none of them.
-- A tile is placed just when the rules allow it and mail is left to deliver. It follows the tiles that have ended by the time cursor.
+- A tile is placed just when the rules allow it and mail is left to deliver. It follows the tiles that have ended by the time cursor, and the waits that a look ahead supposes. If those waits finish the round, waiting places just them, and other tiles are refused.
+- One undo removes all that placing a tile added. A refused tile changes no plan, and nor does moving the cursor.
 - Taking back removes just the last tile, clearing removes them all, and undo goes back through every change in order.
 - A round is judged against its own puzzle's target, so it's perfect just when no plan finishes sooner.
 - A record only improves, and only to the verdict on your own plan for that puzzle.
@@ -48,12 +53,17 @@ Proved, for each action that the game has:
 - The playback skips no instant of the plan, pauses for only so long, and doesn't end by itself before the plan does.
 - The reason for refusing a tile is dropped when you leave the plan.
 
+Proved, for every key and beat of the timer:
+- No plan, cursor, undo, playback or record changes while the terminal is under 80 by 24, or while you're asked whether to quit.
+- If any puzzle has a tile or a record, the game quits only from that question. Ctrl-C and signals don't go through the game.
+
 The proofs stop short of the screen: they cover what's chosen to be shown, and not the drawing or the wording. They take a puzzle's loops and towpaths as they were read, and don't rule out a panic or a search that never ends.
 
 Only tested:
 - That you can't be stranded. The test tries every position that can be reached in each of the nine puzzles. The rules are proved to repeat with the boats' laps, so that covers plans of any length.
 - Reading the posted loops, and the towpaths from a map's drawing. Every map's towpaths are compared with a count by hand.
-- Which key does what, the playback's timer, and where the time cursor goes.
+- Which key does what, including the answer to the question about quitting. Also the playback's timer, reading the terminal's size, and where the time cursor goes.
+- That a look ahead is drawn with the same map, mail and tiles as if you'd typed each wait.
 - All that's drawn or worded, including the names in a delivery, the replies that it tells of, the place of each check mark, the verdict's headline and the row that a record is listed on.
 
 Checked as a puzzle is loaded, and tested for all nine: that it can be finished within 60 turns, that its mail is for boats that it has, and that each reply answers an earlier item.

@@ -208,6 +208,14 @@ test "help goes back to where it was opened" {
   expect screen_after("\x1b??") == screen_after("\x1b")
 }
 
+test "the help tells of looking ahead, pausing and quitting, above its row of keys" {
+  rows = screen_after("?").lines()
+  expect rows[17].ends_with("you see how things would be if you waited (..), and")
+  expect rows[20].ends_with("while the terminal is under 80 by 24.")
+  expect rows[21].ends_with("q asks first if you have a plan or a record.")
+  expect rows[23].starts_with("Esc back")
+}
+
 test "a small terminal asks for more room" (columns: u8, rows: u8) {
   var player = Player { size: (Int(columns), Int(rows)) }
   screen = player.press("")

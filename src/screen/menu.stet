@@ -15,11 +15,9 @@ const houseboat = [
 
 const help = [
   ("The job", "You are the carrier, @. Deliver all the mail by the target turn."),
-  ("", ""),
   ("Boats", "Each repeats its posted loop, which is its row of the timetable."),
   ("", "A letter is a landing, ~ is open water, and │ starts a new lap."),
   ("", "On the map, 1B is boat 1 moored at B, and 1► is under way."),
-  ("", ""),
   ("Mail", "It's handed over whenever you share a landing with its boat."),
   ("", "You collect a reply (↳) by delivering the mail above it."),
   ("", "■ is in your bag, · isn't collected yet, and ✓ is delivered."),
@@ -33,6 +31,9 @@ const help = [
   ("", "the plan. Inside the plan, a tile replaces those from there on."),
   ("", "Past its end, you see how things would be if you waited (..), and"),
   ("", "a tile adds those waits before it. One u undoes either."),
+  ("", ""),
+  ("Pause", "The game stands still while the terminal is under 80 by 24."),
+  ("Quit", "Nothing is saved, so q asks first if you have a plan or a record."),
 ]
 
 pub fn draw(selected: Size, records: [Verdict]) -> Frame {
