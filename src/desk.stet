@@ -42,6 +42,8 @@ pub fn Desk.here(self) -> Stop { @plan.stop_on(@cursor) }
 
 // Whether getting to the cursor takes waits that haven't been placed.
 pub fn Desk.is_looking_ahead(self) -> Bool {
+  claim if @plan.up_to(@cursor) returns so_far { result == (so_far.tiles.size > @plan.tiles.size) }
+
   @cursor > @plan.end().turn and not @plan.is_finished()
 }
 
