@@ -1,7 +1,7 @@
 # Notes
 
 ## Open questions
-- **Should `q` also ask when a cleared plan could still be undone?** Here only tiles and records count, so with no other work, `x` and then `q` quits at once.
+None.
 
 ## Rules that must always hold
 1. I can board a boat only when it's at my landing on that turn, and walk only where there's a towpath.
@@ -11,10 +11,12 @@
 5. Every boat keeps to its posted loop, whatever I do.
 6. The round that plays out is the one that I planned.
 7. I'm never stranded: whatever I've planned so far, the round can still be finished.
-8. My plans and records stay with their own puzzle, and a round is called perfect just when nobody could beat it there.
+8. My plans and records stay with their own puzzle, however many I open, and never show up in another. A round is called perfect just when nobody could beat it there.
 9. What I'm told is true: whether I can still meet the target, when it slipped away, and what was delivered when.
 10. Looking never changes my plan, and looking ahead tells the truth: the mail and the tiles that I'm shown, and the plan that I get by placing one, are just as if I'd typed each wait myself.
 11. No plan, cursor, undo, playback or record changes while the terminal is too small, or while I'm being asked whether to quit.
+12. A grade and number always give the same puzzle, in any run, whatever I did before.
+13. Every graded puzzle opens within a second, and is as its grade promises in README.md.
 
 ## Other rules
 - The round starts at landing A on turn 0, with every parcel in the bag.
@@ -30,8 +32,16 @@
 - The playback names each reply that goes into the bag. One that's delivered where it's collected is named once, as delivered.
 - An unfinished plan can be played. It gets no time, but is told whether the target can still be met.
 - A round is recorded when its outcome is shown, so leaving the playback with Esc earns no record. Nor does watching the fastest round.
+- A playback says throughout whether it's my round or the fastest. That goes by which I asked for, even if their tiles are the same.
+- A grade's numbers take the four maps in turn.
+- A boat's speed is the squares of water between two calls, over the turns that it takes. The fastest in the nine puzzles does 8 a turn, and none in a graded puzzle does more.
+- A graded puzzle never has more than five tiles on offer at once, so that they all fit beside the map.
+- Opening a graded puzzle, by any means, selects its grade's row and sets the row's number.
+- After the ninth puzzle, or a grade's 9999, `n` shows the list.
+- A typed number may begin with zeros, which count among its four digits. One that's refused stays as typed, and I'm told the range until I change it.
 - Below 80 by 24, keys do nothing, then or later, except to quit. With room again, the game goes on from exactly where it was.
 - Plans and best rounds last until the program quits. Nothing is saved.
-- If any puzzle has a tile in its plan, or a record, `q` asks first, and says how many plans and records would be lost. Otherwise it quits at once. That holds on every screen, and in a terminal that's too small.
+- If any puzzle has a tile in its plan, or a record, `q` asks first, and says how many plans and records would be lost. Otherwise it quits at once, even if a cleared plan could be undone. That holds on every screen, and in a terminal that's too small.
 - At that question, `y` or `Y` quits. Any other key, even `q` or Ctrl-Z, closes it and does nothing else. Pasted text isn't an answer.
+- A half-typed number survives a pause, and the question about quitting.
 - Ctrl-C always ends the program at once.
