@@ -128,7 +128,10 @@ test "every frame of a round that isn't the fastest shows the player's own plan"
     delivered = deliveries.count(delivery => delivery is some(made) and made <= turn)
     expect screen.contains("{delivered} of {deliveries.size} delivered")
     expect screen.contains(words.commentary(level, plan, at))
-    for row in timetable.draw(plan, turn).text().lines() { expect screen.contains(row) }
+    for row in timetable.draw(plan, turn, level.target()).text().lines() {
+      expect screen.contains(row)
+    }
+
     if plan.tiles.get(at) is some(:board(boat)) {
       has_left = playback.tick > plan.stops[at].turn * ticks_per_turn
       expect screen.contains("{boat + 1}@") == has_left
@@ -503,4 +506,10 @@ test "the playback goes on from where it was after the question" {
   _ = asked.watch(100)
   _ = asked.press("\r")
   expect asked.watch(5) == undisturbed.watch(10) and asked.app == undisturbed.app
+}
+
+test "the timetable marks the target, wherever the cursor is, until it's out of view" {
+  expect screen_after(right.repeat(each(0, 5))).lines()[15].contains(" 3  4 [5] 6  7")
+  far_ahead = screen_after(right.repeat(30))
+  expect far_ahead.contains("Turn 30") and not far_ahead.contains("[")
 }

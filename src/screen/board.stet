@@ -41,7 +41,7 @@ pub fn draw(
     frame.put_row(chart_columns + 2, at + 1, row)
   }
 
-  frame.put_frame(0, timetable_row, timetable.draw(plan, turn))
+  frame.put_frame(0, timetable_row, timetable.draw(plan, turn, level.target()))
   frame.put_row(0, message_row, [message])
   frame
 }

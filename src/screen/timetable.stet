@@ -12,7 +12,7 @@ const turns_shown_ahead = 8
 
 const timetable_columns = label_columns + turns_shown * turn_columns
 
-pub fn draw(plan: Plan, cursor: Turn) -> Frame {
+pub fn draw(plan: Plan, cursor: Turn, target: Turn) -> Frame {
   boats = plan.town.boats
   first = max(cursor + turns_shown_ahead + 1 - turns_shown, 0)
   var grid = Frame.new((turns_shown * turn_columns, boats.size + 2))
@@ -26,12 +26,23 @@ pub fn draw(plan: Plan, cursor: Turn) -> Frame {
   var frame = Frame.new((timetable_columns, grid.rows))
   frame.put_frame(label_columns, 0, grid)
   frame.put(0, 0, "Turn {cursor}", strong)
+  if first <= target < first + turns_shown {
+    mark_target(edit frame, label_columns + (target - first) * turn_columns, target, cursor)
+  }
+
   for at, boat in boats {
     put_label(edit frame, at + 1, "{at + 1} {boat.name}", boat_style(at))
   }
 
   put_label(edit frame, boats.size + 1, "@ Plan", carrier_style)
   frame
+}
+
+// Round two digits, the first bracket takes the gap before the turn's own columns.
+fn mark_target(edit frame: Frame, column: Int, target: Turn, cursor: Turn) {
+  mark = "[{target}]"
+  style = Style { ..strong, reverse: target == cursor }
+  frame.put(column + turn_columns - mark.size, 0, mark, style)
 }
 
 fn put_label(edit frame: Frame, row: Int, text: Str, style: Style) {

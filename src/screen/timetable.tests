@@ -2,8 +2,8 @@ import /src/level { Level }
 import /src/puzzles { puzzles }
 import /src/samples { delivery_turns, island_town, plan_of, wander }
 
-fn rows(tiles: [Tile], cursor: Turn) -> List<Text> {
-  draw(plan_of(island_town(), tiles), cursor).text().lines().map(line => "{line}")
+fn rows(tiles: [Tile], cursor: Turn, target: Turn = 9) -> List<Text> {
+  draw(plan_of(island_town(), tiles), cursor, target).text().lines().map(line => "{line}")
 }
 
 test "the plan lines up with the loops, and deliveries are checked off" {
@@ -20,12 +20,23 @@ test "it scrolls to keep some turns in view past the cursor" {
   expect shown[3].starts_with("@ Plan     alk»BzzB")
 }
 
+test "the target has brackets just when it's in view, and keeps its column" {
+  target = each(5, 10, 22)
+  for cursor in 0..130 {
+    heading = rows([], cursor, target)[0]
+    column = target - max(cursor - 14, 0)
+    expect heading.starts_with("Turn {cursor} ")
+    expect (heading.count("["), heading.count("]")) == if column >= 0 { (1, 1) } else { (0, 0) }
+    if column >= 0 { expect heading[..14 + 3 * column].ends_with("[{target}]") }
+  }
+}
+
 test "a tile that ends on the first turn in view still leads up to its stop" {
   expect rows([:wait, :wait], 15)[3].starts_with("@ Plan     zAzzA")
 }
 
 test "waits that aren't placed are dotted, and their deliveries aren't checked off" {
-  shown = draw(Level(puzzles[2]).blank_plan(), 2).text()
+  shown = draw(Level(puzzles[2]).blank_plan(), 2, 10).text()
   expect shown.lines()[4].trim_end() == "@ Plan      A..A..A" and not shown.contains("✓")
   expect rows([:wait], 3)[3].trim_end() == "@ Plan      AzzA..A..A"
   expect rows([:wait], 40)[3].trim_end() == "@ Plan     .A{"..A".repeat(14)}"
@@ -36,10 +47,11 @@ test "each boat's row is its loop, with a check mark just where it gets mail" (
   picks: [u8; 40],
   cursor: u8,
 ) {
-  plan = wander(Level(puzzles[Int(puzzle) % puzzles.size]).blank_plan(), picks)
+  level = Level(puzzles[Int(puzzle) % puzzles.size])
+  plan = wander(level.blank_plan(), picks)
   deliveries = delivery_turns(plan)
   now = Int(cursor) % (plan.end().turn + 10)
-  shown = draw(plan, now).text().lines().map(line => line.pad_end(80).char_list())
+  shown = draw(plan, now, level.target()).text().lines().map(line => line.pad_end(80).char_list())
   for at, boat in plan.town.boats {
     var visits = List<Int?>()
     for item, mail in plan.town.mail {
@@ -79,12 +91,13 @@ test "the plan's row has every stop and tile in view, under its own turn" (
   picks: [u8; 40],
   cursor: u8,
 ) {
-  plan = wander(Level(puzzles[Int(puzzle) % puzzles.size]).blank_plan(), picks)
+  level = Level(puzzles[Int(puzzle) % puzzles.size])
+  plan = wander(level.blank_plan(), picks)
   now = Int(cursor) % (plan.end().turn + 10)
   first = max(now - 14, 0)
-  shown = draw(plan, now).text().lines().map(line => line.pad_end(80))
+  shown = draw(plan, now, level.target()).text().lines().map(line => line.pad_end(80))
   whole = unscrolled_row(plan, now).pad_end(3 * first + 69).char_list()
   expect shown[plan.town.boats.size + 1].char_list()[11..] == whole[3 * first..3 * first + 69]
-  expect shown[0][11..].words().map(turn => "{turn}")
+  expect shown[0][11..].replace("[", " ").replace("]", " ").words().map(turn => "{turn}")
     == List.filled_by(23, column => "{(first + column) % 100}")
 }
