@@ -3,10 +3,10 @@
 A route-planning puzzle for the terminal. Every address is a houseboat on its own posted loop, and you can ride one customer's boat to catch another. Place walk, wait and board tiles on the day's plan, watch the round play out, and see how it compares with the earliest possible finish. There are nine puzzles, on four maps.
 
 ```
-Turn 5      0  1  2  3  4  5  6  7  8  9 10
+Turn 5      0  1  2  3  4 [5] 6  7  8  9 10
 1 Heron    │~  ~  B✓ ~  C  ~  ~  E  E │~  ~
 2 Otter    │C  ~  D  D  ~ │C✓ ~  D  D  ~ │C
-@ Plan      Awalk»Bon 1►CzzC
+@ Plan      A »»» B 1─► C__C
 ```
 
 ## Playing

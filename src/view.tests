@@ -59,7 +59,7 @@ test "halfway to the Bakery, the carrier doesn't seem to be aboard boat 2" {
 }
 
 test "letters walk, digits board and space waits" {
-  expect screen_after(each("b1 ", "B1w")).contains("Awalk»Bon 1►CzzC")
+  expect screen_after(each("b1 ", "B1w")).contains("A »»» B 1─► C__C")
 }
 
 fn key_for(tile: Tile) -> Text {
@@ -150,7 +150,7 @@ test "the playback tells of the replies to several deliveries at one stop" {
 }
 
 test "the player's own plan stays in view behind the outcome" {
-  expect screen_after("\x1b9ww\r\r").lines().any(row => row.trim_end() == "@ Plan      AzzAzzA")
+  expect screen_after("\x1b9ww\r\r").lines().any(row => row.trim_end() == "@ Plan      A__A__A")
 }
 
 test "keys don't change the plan while it plays" {
@@ -173,7 +173,7 @@ test "an unfinished round gets no finishing time" {
 test "watching the fastest round leaves the player's own alone" {
   var player = Player {}
   before = player.press("w\r\r")
-  expect player.press("s").contains("Awalk»Bon 1►CzzC")
+  expect player.press("s").contains("A »»» B 1─► C__C")
   expect player.watch(80) == before
   expect player.press("\r") == screen_after("w")
 }
@@ -302,7 +302,7 @@ test "a look ahead says that it's only if I wait, even beside a refusal" {
 test "a look ahead says on which turn waiting would finish the round" {
   screen = screen_after("b1{right}{right}{right}")
   expect screen.contains("Turn 7") and screen.contains("Only if you wait until turn 5")
-  expect screen.lines()[18] == "@ Plan      Awalk»Bon 1►C..C"
+  expect screen.lines()[18] == "@ Plan      A »»» B 1─► C..C"
   expect screen.lines()[21]
     == "Waiting would finish the round on turn 5. Press w to wait until then."
 }

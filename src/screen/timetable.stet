@@ -1,9 +1,9 @@
 // Draws the posted loops and the day's plan, with a column for each turn.
-import extra/tui { Frame, Style }
+import extra/tui { Frame, Run, Style }
 import /src/plan { Plan, changes_hands }
 import /src/rules { Tile }
 import /src/town { Turn, is_moored }
-import ./look { boat_style, carrier_style, ink, landing_style, muted, sand, strong }
+import ./look { boat_style, carrier_style, ink, muted, paper, run, sand, strong }
 
 const label_columns = 11
 const turn_columns = 3
@@ -11,6 +11,9 @@ const turns_shown = 23
 const turns_shown_ahead = 8
 
 const timetable_columns = label_columns + turns_shown * turn_columns
+
+// This looks like a landing on the map, but is reversed so that it still shows without color.
+const stop_style = Style { color: paper, background: ink, bold: true, reverse: true }
 
 pub fn draw(plan: Plan, cursor: Turn, target: Turn) -> Frame {
   boats = plan.town.boats
@@ -91,16 +94,10 @@ fn draw_tiles(edit grid: Frame, plan: Plan, first: Turn) {
   for at in plan.stop_by(max(first - 1, 0))..=plan.stop_by(first + turns_shown) {
     stop = plan.stops[at]
     column = (stop.turn - first) * turn_columns + 1
-    grid.put(column, row, "{stop.landing}", landing_style)
+    grid.put(column, row, "{stop.landing}", stop_style)
     tile = plan.tiles.get(at) else continue
     width = (plan.stops[at + 1].turn - stop.turn) * turn_columns - 1
-    (long, short, style) = face(tile)
-    grid.put(
-      column + 1,
-      row,
-      (if long.char_count() <= width { long } else { short }).pad_end(width),
-      style,
-    )
+    grid.put_row(column + 1, row, [face(tile, width)])
   }
 }
 
@@ -112,11 +109,15 @@ fn draw_unplaced_waits(edit grid: Frame, plan: Plan, first: Turn, until: Turn) {
   }
 }
 
-// What a tile says, what it says when it's one turn wide, and its colors.
-fn face(tile: Tile) -> (Text, Text, Style) {
-  match tile {
-    :wait => ("wait", "zz", Style { color: ink, background: :numbered(247) })
-    :walk(_) => ("walk»", "»»", Style { color: ink, background: sand })
-    :board(boat) => ("on {boat + 1}►", "{boat + 1}►", boat_style(boat))
+// A tile has no letters, so that only the landings do. If there's room, it stands clear of them.
+fn face(tile: Tile, width: Int) -> Run {
+  margin = if width < turn_columns { "" } else { " " }
+  length = width - 2 * margin.size
+  (marks, style) = match tile {
+    :wait => ("_".repeat(length), Style { color: ink, background: :numbered(247) })
+    :walk(_) => ("»".repeat(length), Style { color: ink, background: sand })
+    :board(boat) => ("{boat + 1}{"─".repeat(length - 2)}►", boat_style(boat))
   }
+
+  run("{margin}{marks}{margin}", style)
 }

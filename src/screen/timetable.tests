@@ -1,3 +1,4 @@
+import extra/term_ui as ui
 import /src/level { Level }
 import /src/puzzles { puzzles }
 import /src/samples { delivery_turns, island_town, plan_of, wander }
@@ -11,13 +12,19 @@ test "the plan lines up with the loops, and deliveries are checked off" {
   expect shown[0].starts_with("Turn 3      0  1  2  3  4  5")
   expect shown[1].starts_with("1 Heron    │B  A  ~  C✓ ~ │B")
   expect shown[2].starts_with("2 Otter    │C  ~  D │C✓ ~  D")
-  expect shown[3].starts_with("@ Plan      AzzAon 1►C")
+  expect shown[3].starts_with("@ Plan      A__A 1─► C")
+}
+
+test "without color, the landings are the only letters in a plan, and all of it that's reversed" {
+  frame = draw(plan_of(island_town(), [:wait, :board(0), :board(1), :board(1)]), 0, 9)
+  expect frame.text().lines()[3] == "@ Plan      A__A 1─► C 2─► D2►C"
+  expect ui.highlighted_text(frame).lines()[3].replace(" ", "") == "AACDC"
 }
 
 test "it scrolls to keep some turns in view past the cursor" {
   shown = rows([:walk('B'), :wait], 15)
   expect shown[0].starts_with("Turn 15     1  2  3") and shown[0].contains("22 23")
-  expect shown[3].starts_with("@ Plan     alk»BzzB")
+  expect shown[3].starts_with("@ Plan     »»» B__B")
 }
 
 test "the target has brackets just when it's in view, and keeps its column" {
@@ -32,13 +39,13 @@ test "the target has brackets just when it's in view, and keeps its column" {
 }
 
 test "a tile that ends on the first turn in view still leads up to its stop" {
-  expect rows([:wait, :wait], 15)[3].starts_with("@ Plan     zAzzA")
+  expect rows([:wait, :wait], 15)[3].starts_with("@ Plan     _A__A")
 }
 
 test "waits that aren't placed are dotted, and their deliveries aren't checked off" {
   shown = draw(Level(puzzles[2]).blank_plan(), 2, 10).text()
   expect shown.lines()[4].trim_end() == "@ Plan      A..A..A" and not shown.contains("✓")
-  expect rows([:wait], 3)[3].trim_end() == "@ Plan      AzzA..A..A"
+  expect rows([:wait], 3)[3].trim_end() == "@ Plan      A__A..A..A"
   expect rows([:wait], 40)[3].trim_end() == "@ Plan     .A{"..A".repeat(14)}"
 }
 
@@ -71,11 +78,15 @@ fn unscrolled_row(plan: Plan, cursor: Turn) -> Text {
   var row = " A"
   for at, tile in plan.tiles {
     next = plan.stops[at + 1]
-    is_short = next.turn == plan.stops[at].turn + 1
+    turns = next.turn - plan.stops[at].turn
     row += match tile {
-      :wait => "zz"
-      :walk(_) => if is_short { "»»" } else { "walk»" }
-      :board(boat) => if is_short { "{boat + 1}►" } else { "on {boat + 1}►" }
+      :wait => "__"
+      :walk(_) => if turns == 1 { "»»" } else { " {"»»»".repeat(turns - 1)} " }
+      :board(boat) => if turns == 1 {
+        "{boat + 1}►"
+      } else {
+        " {boat + 1}─{"───".repeat(turns - 2)}► "
+      }
     }
 
     row = "{row.pad_end(1 + 3 * next.turn)}{next.landing}"
