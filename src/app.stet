@@ -33,11 +33,13 @@ pub type App {
     puzzle < puzzles.size and is_town_of(puzzles[puzzle], desk.plan.town.value)
   }
   claim not @shelved.has(@puzzle)
-  // What's playing is this puzzle's round, and a review is of the plan as it now stands.
+  // What's playing is the round that it's said to be, and a review is of the plan as it now stands.
   claim match @screen {
     :menu | :planning => true
-    :playing(playback) =>
-      identical(playback.plan, @desk.plan) or identical(playback.plan, @level.best)
+    :playing(playback) => match playback.round {
+      :own => identical(playback.plan, @desk.plan)
+      :fastest => identical(playback.plan, @level.best)
+    }
     :outcome(review) => review == words.review(@level, @desk.plan)
   }
   // A refusal is dropped on leaving the plan, so the player never comes back to an old one.
@@ -171,16 +173,19 @@ pub fn App.edit_desk(edit self, command: Command) {
 pub fn App.play_round(edit self) {
   // The round that plays out is the one that was planned, from its start.
   claim @screen is :playing(playback)
+    and playback.round is :own
     and identical(playback.plan, old @desk.plan)
     and playback.tick == 0
 
   @notice = none
-  @screen = :playing(Playback(@desk.plan))
+  @screen = :playing(Playback(:own, @desk.plan))
 }
 
 pub fn App.advance_playback(edit self) {
   claim if @screen is :playing(now) {
-    (old @screen) is :playing(before) and identical(now.plan, before.plan)
+    (old @screen) is :playing(before)
+      and now.round == before.round
+      and identical(now.plan, before.plan)
   }
 
   // It skips no instant, and gives way only to the outcome, once the whole plan has been shown.
@@ -197,11 +202,12 @@ pub fn App.advance_playback(edit self) {
 
 pub fn App.play_fastest(edit self) {
   claim @screen is :playing(playback)
+    and playback.round is :fastest
     and identical(playback.plan, @level.best)
     and playback.tick == 0
 
   @notice = none
-  @screen = :playing(Playback(@level.best))
+  @screen = :playing(Playback(:fastest, @level.best))
 }
 
 // This is always about the player's own plan, even after they've watched the fastest.

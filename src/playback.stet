@@ -7,11 +7,19 @@ pub const beat = 70ms
 // Long enough to read what was delivered.
 const beats_per_handover = 16
 
-pub type Playback { pub readonly plan: Plan, pub readonly tick: Tick = 0, beats_paused: Size = 0 }
+// The player's plan may be just the same as the fastest, so the tiles can't tell these apart.
+pub type Round = own | fastest
+
+pub type Playback {
+  pub readonly round: Round,
+  pub readonly plan: Plan,
+  pub readonly tick: Tick = 0,
+  beats_paused: Size = 0,
+}
   claim @tick <= @plan.end().turn * ticks_per_turn
   claim every method { identical(@plan, old @plan) }
 
-pub fn Playback.new(take plan: Plan) -> Playback { Playback { plan } }
+pub fn Playback.new(round: Round, take plan: Plan) -> Playback { Playback { round, plan } }
 
 // The position of the stop that the carrier is at, or else last left.
 pub fn Playback.last_stop(self) -> Size {

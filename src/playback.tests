@@ -1,7 +1,7 @@
 import ./samples { island_town, plan_of, wander }
 
 fn ticks_shown(plan: Plan) -> List<Int> {
-  var playback = Playback(plan), ticks: List<Int> = [0]
+  var playback = Playback(:own, plan), ticks: List<Int> = [0]
   while playback.advance() { ticks.push(playback.tick) }
   ticks
 }

@@ -513,3 +513,17 @@ test "the timetable marks the target, wherever the cursor is, until it's out of 
   far_ahead = screen_after(right.repeat(30))
   expect far_ahead.contains("Turn 30") and not far_ahead.contains("[")
 }
+
+test "every frame of a playback says whose round it is, even if my tiles are the fastest" {
+  (keys, banner) = each(("\r", "Playing your round"), ("\r\rs", "Playing the fastest round"))
+  var player = Player {}
+  var screen = player.press("b1w{keys}")
+  expect player.app.desk.plan.tiles == player.app.level.best.tiles
+  expect player.app.screen is :playing(_)
+  while player.app.screen is :playing(_) {
+    expect screen.lines()[0].words().list().join(" ") == "First Post {banner} Target: turn 5"
+    screen = player.watch(1)
+  }
+
+  expect not screen.contains("Playing")
+}

@@ -2,6 +2,7 @@
 import ./desk { Refusal }
 import ./level { Level }
 import ./plan { Plan, changes_hands }
+import ./playback { Round }
 import ./rules { Stop, Tile }
 import ./town { Town }
 import ./verdict { Verdict, is_in_reach, judge, slips_away_at, wrong_turning }
@@ -40,6 +41,11 @@ pub fn loss(plans: Int, records: Int) -> Text {
   if plans > 0 { lost.push(plans.with_noun("plan", "plans")) }
   if records > 0 { lost.push(records.with_noun("record", "records")) }
   "You'd lose {lost.join(" and ")}, since nothing is saved."
+}
+
+pub table now_playing(round: Round) -> Str {
+  :own     => "Playing your round"
+  :fastest => "Playing the fastest round"
 }
 
 // Tells what happens at this stop of a round that's playing.

@@ -33,8 +33,7 @@ pub fn draw(
   here = plan.stop_on(turn)
   if here.turn > plan.end().turn {
     // This isn't on the message's row, where a refusal would hide it.
-    proviso = " Only if you wait until turn {here.turn} "
-    frame.put((board_columns - proviso.size) / 2, 0, proviso, Style { reverse: true })
+    put_banner(edit frame, "Only if you wait until turn {here.turn}")
   }
 
   for at, row in side_rows(level, here, offers_tiles) {
@@ -44,6 +43,11 @@ pub fn draw(
   frame.put_frame(0, timetable_row, timetable.draw(plan, turn, level.target()))
   frame.put_row(0, message_row, [message])
   frame
+}
+
+pub fn put_banner(edit frame: Frame, text: Str) {
+  banner = " {text} "
+  frame.put((board_columns - banner.size) / 2, 0, banner, Style { reverse: true })
 }
 
 fn side_rows(level: Level, stop: Stop, offers_tiles: Bool) -> List<Row> {
