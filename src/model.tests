@@ -1,6 +1,7 @@
 // Checks the solver and the rules against a plain model, written from the spec's words. The model
 // has no tiles or stops, and calls nothing of theirs.
 import random
+import ./on_foot { can_finish_on_foot }
 import ./plan { Plan }
 import ./solver { fastest_finish }
 import ./town { Boat, Mail, Town }
@@ -33,7 +34,7 @@ fn random_sketch(seed: u64) -> Sketch {
 fn Sketch.mark(self, boat: Int, turn: Int) -> Char { Char(@loops[boat][turn % @loops[boat].size]) }
 
 // Tries everything, and returns the turn on which the bag can first be empty.
-fn Sketch.earliest(self, here: Char, turn: Int, take bag: List<Int>) -> Int? {
+fn Sketch.earliest(self, here: Char, turn: Int, take bag: List<Int>, may_ride: Bool) -> Int? {
   if turn > last_turn { return none }
   while bag.find_where(item => @mark(@mail[item].to, turn) == here) is some(at) {
     given = bag.remove(at)
@@ -49,28 +50,42 @@ fn Sketch.earliest(self, here: Char, turn: Int, take bag: List<Int>) -> Int? {
   }
 
   for boat in 0..@loops.size {
-    if @mark(boat, turn) != here { continue }
+    if not may_ride or @mark(boat, turn) != here { continue }
     var turns = 1
     while @mark(boat, turn + turns) == '~' { turns += 1 }
     moves.push_unique((@mark(boat, turn + turns), turns))
   }
 
-  moves.filter_map(((to, turns)) => @earliest(to, turn + turns, bag)).min()
+  moves.filter_map(((to, turns)) => @earliest(to, turn + turns, bag, may_ride)).min()
+}
+
+fn Sketch.town(self) -> Town {
+  Town {
+    post_office: 'A',
+    towpaths: Map.of(@paths, ((from, to, turns)) => ((from, to), turns)),
+    boats: @loops.map(posted => Boat("", posted)),
+    mail: @mail,
+  }
+}
+
+fn Sketch.finish(self, may_ride: Bool) -> Int? {
+  var parcels = List<Int>()
+  for item, mail in @mail {
+    if mail.answers is none { parcels.push(item) }
+  }
+
+  @earliest('A', 0, parcels, may_ride)
 }
 
 test "the solver's finish is the model's, in random towns" (seed: u64) {
   sketch = random_sketch(seed)
-  town = Town {
-    post_office: 'A',
-    towpaths: Map.of(sketch.paths, ((from, to, turns)) => ((from, to), turns)),
-    boats: sketch.loops.map(posted => Boat("", posted)),
-    mail: sketch.mail,
-  }
+  expect fastest_finish(Plan(sketch.town()), last_turn)?.end().turn == sketch.finish(may_ride: true)
+}
 
-  var parcels = List<Int>()
-  for item, mail in sketch.mail {
-    if mail.answers is none { parcels.push(item) }
+test "a round can be finished on foot just when the model's can, in random towns" (seed: u64) {
+  sketch = random_sketch(seed)
+  finish = sketch.finish(may_ride: false)
+  for turn in 0..=last_turn {
+    expect can_finish_on_foot(sketch.town(), turn) == (finish is some(end) and end <= turn)
   }
-
-  expect fastest_finish(Plan(town), last_turn)?.end().turn == sketch.earliest('A', 0, parcels)
 }
