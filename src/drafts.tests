@@ -1,5 +1,5 @@
 import ./puzzles { puzzles }
-import ./samples { top_speed }
+import /test/promises { top_speed }
 
 test "the fastest boat in the nine puzzles does 8 squares a turn" {
   speeds = puzzles.flat_map(puzzle => {

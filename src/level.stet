@@ -3,7 +3,7 @@ import ./chart { Chart }
 import ./plan { Plan }
 import ./puzzles { Puzzle }
 import ./solver { fastest_finish }
-import ./town { Town, Turn }
+import ./town { Boat, Mail, Town, Turn }
 
 // A puzzle that takes longer than this is a mistake in its design, which the tests would show.
 const longest_target = 60
@@ -37,12 +37,15 @@ pub spec fn is_level_of(puzzle: Puzzle, level: Level) -> Bool {
     and is_town_of(puzzle, level.best.town.value)
 }
 
+pub fn town_of(chart: Chart, take boats: List<Boat>, take mail: List<Mail>) -> Town {
+  Town { post_office: 'A', towpaths: chart.walking_turns(), boats, mail }
+}
+
 pub fn Level.new(puzzle: Puzzle) -> Level {
   claim is_level_of(puzzle, result)
 
   chart = Chart(puzzle.drawing)
-  towpaths = chart.walking_turns()
-  blank = Plan(Town { post_office: 'A', towpaths, boats: puzzle.boats, mail: puzzle.mail })
+  blank = Plan(town_of(chart, puzzle.boats, puzzle.mail))
   best = fastest_finish(blank, longest_target) else panic("{puzzle.title} can't be finished")
   proof solver.every_plan_starts_blank(blank)
   Level { title: puzzle.title, story: puzzle.story, chart, best }

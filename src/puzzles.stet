@@ -9,6 +9,8 @@ const locks: Str = embed "charts/locks.txt"
 const mere: Str = embed "charts/mere.txt"
 const city: Str = embed "charts/city.txt"
 
+pub const drawings: List<Text> = [ring, locks, mere, city]
+
 fn parcel(name: Str, to: Size) -> Mail { Mail { name, to } }
 
 fn reply(name: Str, to: Size, answers: Size) -> Mail { Mail { name, to, answers } }

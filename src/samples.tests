@@ -1,5 +1,4 @@
 // Towns for the tests to share.
-import ./chart { Chart }
 import ./plan { Plan }
 import ./rules { Tile, choices }
 import ./town { Boat, Mail, Town }
@@ -23,18 +22,6 @@ pub fn period_of(town: Town) -> Int {
   var period = 1
   for boat in town.boats { period *= boat.circuit.size / period.gcd(boat.circuit.size) }
   period
-}
-
-// In squares a turn.
-pub fn top_speed(chart: Chart, boat: Boat) -> F64 {
-  var speed = 0.0
-  for turn, place in boat.circuit {
-    from = place else continue
-    next = boat.next_call(turn)
-    speed = max(speed, F64(chart.waterway(from, next.landing).size - 1) / F64(next.turn - turn))
-  }
-
-  speed
 }
 
 pub fn plan_of(town: Town, tiles: [Tile]) -> Plan {

@@ -2,6 +2,8 @@
 //
 // A position is a stop whose turn is counted from when all the boats last began a lap together.
 // rules.repeats_each_period proves that this loses nothing, so it covers plans of any length.
+import ./generator { generate }
+import ./grades { Grade }
 import ./level { Level }
 import ./puzzles { puzzles }
 import ./rules { Stop, choices, first_stop, step }
@@ -39,6 +41,12 @@ test "the round can be finished from every position of every puzzle" {
   set_time_limit(120s)
   town = Level(puzzles[each(0..puzzles.size)]).best.town.value
   expect town.boats.all(boat => period_of(town) % boat.circuit.size == 0)
+  expect dead_ends(town).first() is none
+}
+
+test "the round can be finished from every position of a puzzle of each grade on each map" {
+  set_time_limit(120s)
+  town = Level(generate(each(Grade.all), each(1..=4))).best.town.value
   expect dead_ends(town).first() is none
 }
 
