@@ -1,5 +1,7 @@
 // The state of the game. This module knows nothing about the screen.
+import ./catalog { PuzzleId, look_up }
 import ./desk { Command, Desk, can_place, changes_to, obeys, tiles_with }
+import ./grades { Grade, Number }
 import ./level { Level, is_level_of, is_town_of }
 import ./playback { Playback, is_next_beat }
 import ./puzzles { puzzles }
@@ -14,24 +16,25 @@ pub type App {
   pub readonly screen: Screen = :menu,
   pub readonly shows_help: Bool = false,
   pub readonly asks_to_quit: Bool = false,
-  // The position of the puzzle that's selected.
-  pub readonly puzzle: Size = 0,
+  // The puzzle that's selected.
+  pub readonly puzzle: PuzzleId = :handmade(0),
+  // The number on each grade's row of the list.
+  numbers: [Number; 3] = [1, 1, 1],
   pub readonly level: Level,
   pub readonly desk: Desk,
   // The player's work on other puzzles.
-  shelved: Map<Size, Desk> = Map(),
+  shelved: Map<PuzzleId, Desk> = Map(),
   // The best round that's been played of each puzzle.
-  pub readonly records: List<Verdict>,
+  records: Map<PuzzleId, Verdict> = Map(),
   // Why the last key did nothing.
   pub readonly notice: Text? = none,
 }
-  claim @puzzle < puzzles.size and @records.size == puzzles.size
+  // However a graded puzzle was selected, its grade's row has its number.
+  claim if @puzzle is :graded(grade, number) { @numbers[Int(grade)] == number }
   // The level, the open plan and each shelved plan belong to their own puzzle.
-  claim is_level_of(puzzles[@puzzle], @level)
+  claim is_level_of(look_up(@puzzle), @level)
   claim identical(@desk.plan.town, @level.best.town)
-  claim every puzzle, desk in @shelved {
-    puzzle < puzzles.size and is_town_of(puzzles[puzzle], desk.plan.town.value)
-  }
+  claim every puzzle, desk in @shelved { is_town_of(look_up(puzzle), desk.plan.town.value) }
   claim not @shelved.has(@puzzle)
   // What's playing is the round that it's said to be, and a review is of the plan as it now stands.
   claim match @screen {
@@ -46,7 +49,7 @@ pub type App {
   claim if @notice is not none { @screen is :planning and not @shows_help }
   // No work is lost: a plan, its cursor and what can be undone change only while it's being edited.
   claim every method {
-    every puzzle: Size {
+    every puzzle: PuzzleId {
       if desk_of(old self, puzzle) is some(desk) {
         identical(desk_of(self, puzzle), some(desk))
           or (is_editing(old self, puzzle) and is_editing(self, puzzle))
@@ -55,56 +58,78 @@ pub type App {
   }
   // A record only ever improves, and only to the verdict on the player's own plan for that puzzle.
   claim every method {
-    every puzzle, record in @records {
-      record == (old @records)[puzzle]
+    every puzzle: PuzzleId {
+      @record(puzzle) == (old self).record(puzzle)
         or (puzzle == @puzzle
-          and record == judge(@level, @desk.plan)
-          and is_as_good(record, (old @records)[puzzle]))
+          and @record(puzzle) == judge(@level, @desk.plan)
+          and is_as_good(@record(puzzle), (old self).record(puzzle)))
     }
   }
 
 pub fn App.new() -> App {
-  claim every record in result.records { record is :unfinished }
+  claim every puzzle: PuzzleId { result.record(puzzle) is :unfinished }
 
-  level = Level(puzzles[0])
-  App { desk: Desk(level.blank_plan()), level, records: puzzles.map(_ => Verdict.unfinished) }
+  level = Level(look_up(:handmade(0)))
+  App { desk: Desk(level.blank_plan()), level }
 }
 
 // It's none for a puzzle that has never been selected.
-pub spec fn desk_of(app: App, puzzle: Size) -> Desk? {
+pub spec fn desk_of(app: App, puzzle: PuzzleId) -> Desk? {
   if puzzle == app.puzzle { app.desk } else { app.shelved.get(puzzle) }
 }
 
-pub spec fn is_editing(app: App, puzzle: Size) -> Bool {
+pub spec fn is_editing(app: App, puzzle: PuzzleId) -> Bool {
   app.puzzle == puzzle and app.screen is :planning and not app.shows_help
 }
 
-pub fn App.select(edit self, puzzle: Size) {
-  require puzzle < puzzles.size
+pub fn App.select(edit self, puzzle: PuzzleId) {
   proved require @screen is :menu | :planning
   claim @puzzle == puzzle
 
   // No work is lost: each puzzle keeps its plan, its cursor and what can be undone.
-  claim every other: Size {
+  claim every other: PuzzleId {
     if desk_of(old self, other) is some(desk) { identical(desk_of(self, other), some(desk)) }
   }
 
   claim if desk_of(old self, puzzle) is none { @desk.plan.tiles.is_empty() }
 
   if puzzle == @puzzle { return }
-  @level = Level(puzzles[puzzle])
+  @level = Level(look_up(puzzle))
   desk = @shelved.swap_remove(puzzle) else Desk(@level.blank_plan())
   @shelved[@puzzle] = replace(edit @desk, desk)
   @puzzle = puzzle
+  if puzzle is :graded(grade, number) { @numbers[Int(grade)] = number }
   @notice = none
+}
+
+// The puzzle on each row of the list.
+pub fn App.rows(self) -> List<PuzzleId> {
+  List.filled_by(puzzles.size, at => PuzzleId.handmade(at))
+    + Grade.all.map(grade => PuzzleId.graded(grade, @numbers[Int(grade)]))
+}
+
+pub fn App.change_row(edit self, change: Int) {
+  proved require @screen is :menu
+
+  rows = @rows()
+  row = rows.find(@puzzle) else panic("the selected puzzle is always listed")
+  @select(rows[(row + change).floor_mod(rows.size)])
+}
+
+pub fn App.change_number(edit self, change: Int) {
+  proved require @screen is :menu
+
+  if @puzzle is :graded(grade, number) and Number.of(number + change) is some(changed) {
+    @select(:graded(grade, changed))
+  }
 }
 
 // Goes on to the next puzzle, or to the menu after the last.
 pub fn App.move_on(edit self) {
-  if @puzzle + 1 == puzzles.size { @show_menu() } else { @open(@puzzle + 1) }
+  if @puzzle.next() is some(next) { @open(next) } else { @show_menu() }
 }
 
-pub fn App.open(edit self, puzzle: Size) {
+pub fn App.open(edit self, puzzle: PuzzleId) {
   claim @puzzle == puzzle and @screen is :planning
 
   @show_plan()
@@ -140,11 +165,20 @@ pub fn App.plan_count(self) -> Int {
   if @desk.plan.tiles.is_empty() { shelved } else { shelved + 1 }
 }
 
-pub fn App.record_count(self) -> Int { @records.count(record => record is not :unfinished) }
+pub fn App.record(self, puzzle: PuzzleId) -> Verdict { @records.get(puzzle) else :unfinished }
+
+pub fn App.record_count(self) -> Int { @records.count((_, record) => record is not :unfinished) }
+
+pub fn App.perfect_count(self, grade: Grade) -> Int {
+  @records.count((puzzle, record) => {
+    puzzle is :graded(its_grade, _) and its_grade == grade and record is :on_target
+  })
+}
 
 pub fn App.has_work_to_lose(self) -> Bool {
-  claim result == any puzzle, record in @records {
-    record is not :unfinished or (desk_of(self, puzzle) is some(desk) and desk.plan.tiles.size > 0)
+  claim result == any puzzle: PuzzleId {
+    @record(puzzle) is not :unfinished
+      or (desk_of(self, puzzle) is some(desk) and desk.plan.tiles.size > 0)
   }
 
   @plan_count() > 0 or @record_count() > 0
@@ -212,9 +246,9 @@ pub fn App.play_fastest(edit self) {
 
 // This is always about the player's own plan, even after they've watched the fastest.
 pub fn App.show_outcome(edit self) {
-  claim is_as_good(@records[@puzzle], judge(@level, @desk.plan))
+  claim is_as_good(@record(@puzzle), judge(@level, @desk.plan))
 
-  @records[@puzzle] = better(@records[@puzzle], judge(@level, @desk.plan))
+  @records[@puzzle] = better(@record(@puzzle), judge(@level, @desk.plan))
   @notice = none
   @screen = :outcome(words.review(@level, @desk.plan))
 }

@@ -4,7 +4,7 @@
 import random { Rng }
 import ./chart { Chart }
 import ./drafts { draft_boats, draft_mail }
-import ./grades { Grade, Number, target_range }
+import ./grades { Grade, Number, puzzle_title, target_range }
 import ./level { town_of }
 import ./on_foot { can_finish_on_foot }
 import ./plan { Plan }
@@ -27,7 +27,7 @@ pub fn generate(grade: Grade, number: Number) -> Puzzle uses nothing {
     town = town_of(chart, boats, mail)
     if has_room_for_tiles(chart, town) and plays_to_grade(grade, town) {
       story = draft_story(edit rng, chart, town)
-      return Puzzle { title: "{grade.title} {number}", story, drawing, boats, mail }
+      return Puzzle { title: puzzle_title(grade, number), story, drawing, boats, mail }
     }
   }
 }

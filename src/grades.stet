@@ -16,3 +16,5 @@ pub table target_range(grade: Grade) -> (Int, Int) {
 pub const last_number = 9999
 
 pub type Number = Int where 1 <= it <= last_number
+
+pub fn puzzle_title(grade: Grade, number: Number) -> Text { "{grade.title} {number}" }

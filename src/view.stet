@@ -15,6 +15,11 @@ import ./words
 const dialog_columns = 66
 const race_bar_columns = 30
 
+const choosing_keys = [
+  "↑↓:choose|Enter:open|digit:open by number|?:how to play|q:quit",
+  "←→:change a grade's number",
+]
+
 const planning_keys = [
   "letter:walk|w:wait|digit:board|←→:time cursor|Enter:play the round",
   "Backspace:take back|u:undo|x:clear|Esc:puzzles|?:help|q:quit",
@@ -93,16 +98,15 @@ fn help(edit app: App) {
 fn choosing(edit app: App) {
   proved require app.screen is :menu
 
-  page(
-    ["↑↓:choose|Enter:open|digit:open by number|?:how to play|q:quit"],
-    () => menu.draw(app.puzzle, app.records),
-  )
-  if ui.is_pressed(:up) { app.select((app.puzzle - 1).floor_mod(puzzles.size)) }
-  if ui.is_pressed(:down) { app.select((app.puzzle + 1) % puzzles.size) }
+  page(choosing_keys, () => menu.draw(app))
+  if ui.is_pressed(:up) { app.change_row(-1) }
+  if ui.is_pressed(:down) { app.change_row(1) }
+  if ui.is_pressed(:left) { app.change_number(-1) }
+  if ui.is_pressed(:right) { app.change_number(1) }
   if ui.is_pressed(:enter) { app.open(app.puzzle) }
   if ui.is_pressed(:char('?')) { app.open_help() }
   for puzzle in 0..puzzles.size {
-    if is_number_typed(puzzle + 1) { app.open(puzzle) }
+    if is_number_typed(puzzle + 1) { app.open(:handmade(puzzle)) }
   }
 }
 

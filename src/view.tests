@@ -1,14 +1,18 @@
 // A Session runs the view with no terminal.
+import ./catalog { PuzzleId, look_up }
 import ./rules { Tile }
 import ./samples { delivery_turns, wander }
 import ./screen/timetable
+import ./solver { fastest_finish }
 
+const up = "\x1b[A"
+const down = "\x1b[B"
 const left = "\x1b[D"
 const right = "\x1b[C"
 
 fn app_at_first_puzzle() -> App {
   var app = App.new()
-  app.open(0)
+  app.open(:handmade(0))
   app
 }
 
@@ -73,7 +77,7 @@ fn key_for(tile: Tile) -> Text {
 // A tile with no key, or with a command's key, could strand a player whom the rules wouldn't.
 test "any plan that the rules allow can be typed" (puzzle: u8, picks: [u8; 20]) {
   var player = Player {}
-  player.app.open(Int(puzzle) % puzzles.size)
+  player.app.open(:handmade(Int(puzzle) % puzzles.size))
   plan = wander(player.app.level.blank_plan(), picks)
   _ = player.press(plan.tiles.map(key_for).join(""))
   expect player.app.desk.plan.tiles == plan.tiles
@@ -202,7 +206,7 @@ test "each record is listed beside its own puzzle, and outlasts an unfinished ro
 
 test "n opens the next puzzle, or the menu after the last" {
   expect screen_after("b1w\r\rn") == screen_after("\x1b2")
-  expect screen_after("\x1b9\r\rn") == screen_after("\x1b\x1b[A")
+  expect screen_after("\x1b9\r\rn") == screen_after("\x1b{up.repeat(4)}")
 }
 
 test "help goes back to where it was opened" {
@@ -232,14 +236,14 @@ test "a small terminal asks for more room" (columns: u8, rows: u8) {
 
 test "no keys finish a round ahead of its target" (puzzle: u8, picks: [u8; 30]) {
   var player = Player {}
-  player.app.open(Int(puzzle) % puzzles.size)
+  player.app.open(:handmade(Int(puzzle) % puzzles.size))
   _ = player.press("")
   for pick in picks {
     events = player.session.active_events().filter(event => event is not :key(:char('q' | 'Q'), _))
     player.session.send_event(events[pick % events.size])
     _ = player.press("")
     plan = player.app.desk.plan
-    expect plan.town.boats == puzzles[player.app.puzzle].boats
+    expect plan.town.boats == look_up(player.app.puzzle).boats
     expect not plan.is_finished() or plan.end().turn >= player.app.level.target()
   }
 }
@@ -317,12 +321,12 @@ test "only the tiles that were placed are played and judged" {
   _ = player.press("b1{right}\r")
   screen = player.watch(49)
   expect screen.contains("Mail still to deliver") and screen.contains("Turn 4")
-  expect player.app.records[0] is :unfinished
+  expect player.app.record(:handmade(0)) is :unfinished
 }
 
 fn player_with_plan(puzzle: u8, picks: [u8]) -> Player {
   var player = Player {}
-  player.app.open(Int(puzzle) % puzzles.size)
+  player.app.open(:handmade(Int(puzzle) % puzzles.size))
   _ = player.press(wander(player.app.level.blank_plan(), picks).tiles.map(key_for).join(""))
   player
 }
@@ -521,9 +525,76 @@ test "every frame of a playback says whose round it is, even if my tiles are the
   expect player.app.desk.plan.tiles == player.app.level.best.tiles
   expect player.app.screen is :playing(_)
   while player.app.screen is :playing(_) {
-    expect screen.lines()[0].words().list().join(" ") == "First Post {banner} Target: turn 5"
+    expect squeezed(screen.lines()[0]) == "First Post {banner} Target: turn 5"
     screen = player.watch(1)
   }
 
   expect not screen.contains("Playing")
+}
+
+fn fresh_game() -> Player { Player { app: App.new() } }
+
+fn squeezed(row: Str) -> Text { row.words().list().join(" ") }
+
+fn selected_row(screen: Str) -> Text {
+  (_, some(rest)) = screen.cut_text("\n    ► ") else panic("no row is selected in {screen}")
+  squeezed(rest.cut('\n').0[1..])
+}
+
+fn open_title(screen: Str) -> Text {
+  if not screen.contains("Enter play the round") { panic("no puzzle is open in {screen}") }
+  screen.cut_text("  ").0
+}
+
+fn keys_for_fastest(app: App) -> Text { app.level.best.tiles.map(key_for).join("") }
+
+test "the arrows wrap round twelve rows, and change only a grade's number" {
+  var player = fresh_game()
+  expect player.press(each(left, right)) == screen_after("\x1b")
+  expect selected_row(player.press(down.repeat(9))) == "Easy 1 0 perfect so far"
+  expect selected_row(player.press("{right}{down}")) == "Medium 1 0 perfect so far"
+  expect selected_row(player.press(down.repeat(11))) == "Easy 2 0 perfect so far"
+  expect player.press("").lines()[20].trim() == look_up(:graded(:easy, 2)).story
+}
+
+test "Hard 3 can be opened with the arrows" {
+  var player = fresh_game()
+  list = player.press(up)
+  expect selected_row(list) == "Hard 1 0 perfect so far" and player.press(left) == list
+  screen = player.press("{right}{right}\r")
+  expect open_title(screen) == "Hard 3" and screen.lines()[19].starts_with("4 ")
+  expect screen.contains("0 of 6 delivered") and screen.count("↳") >= 2
+  expect screen.lines()[0].last_bytes(2).to_int() is some(target) and 16 <= target <= 22
+  expect selected_row(player.press("\x1b")) == "Hard 3 0 perfect so far"
+  expect selected_row(player.press(down)).starts_with("First Post")
+}
+
+test "copying the fastest round of Easy 1 earns its star, which counts once" {
+  var player = fresh_game()
+  expect player.press("{up.repeat(3)}\r\r\rs").contains("Playing the fastest round")
+  :playing(fastest) = copy player.app.screen else panic("it isn't playing")
+  expect fastest.plan.tiles.any(tile => tile is :board(_))
+  expect player.press("").lines()[0].ends_with("Target: turn {fastest.plan.end().turn}")
+  expect player.watch(130).contains("Mail still to deliver") and player.app.record_count() == 0
+
+  expect player.press("\r{fastest.plan.tiles.map(key_for).join("")}\r")
+    .contains("Playing your round")
+  expect player.press("\r").contains("A perfect round")
+  expect open_title(player.press("\r\r\rn")) == "Easy 2" and player.app.desk.plan.tiles.is_empty()
+  expect selected_row(player.press("\x1b")) == "Easy 2 1 perfect so far"
+  expect selected_row(player.press(left)) == "Easy 1 1 perfect so far ★ A perfect round"
+  expect selected_row(player.press(down)) == "Medium 1 0 perfect so far"
+}
+
+test "a late round is listed, but only a perfect one is counted" {
+  var player = fresh_game()
+  _ = player.press("{up.repeat(3)}\r")
+  _ = player.press("{keys_for_fastest(player.app)}\r\rn")
+  dawdled = player.app.level.blank_plan().up_to(player.app.level.target())
+  late = fastest_finish(dawdled, 99) else panic("the carrier is stranded")
+  _ = player.press("{late.tiles.map(key_for).join("")}\r\r\r")
+  expect selected_row(player.press("\x1b")).starts_with("Easy 2 1 perfect so far ✓")
+  expect selected_row(player.press("\rx{keys_for_fastest(player.app)}\r\r\r\x1b"))
+    == "Easy 2 2 perfect so far ★ A perfect round"
+  expect player.press("q").contains("You'd lose 2 plans and 2 records")
 }

@@ -1,10 +1,12 @@
 // Draws the list of puzzles, and the page of rules.
 import extra/tui { Frame, Style }
+import /src/app { App }
+import /src/catalog { PuzzleId }
+import /src/grades { puzzle_title }
 import /src/puzzles { puzzles }
-import /src/verdict { Verdict }
 import /src/words
 import ./board { board_columns, board_rows }
-import ./look { carrier_style, muted, run, strong, success }
+import ./look { Row, carrier_style, muted, run, strong, success }
 
 const houseboat = [
   `        o O`,
@@ -36,32 +38,44 @@ const help = [
   ("Quit", "Nothing is saved, so q asks first if you have a plan or a record."),
 ]
 
-pub fn draw(selected: Size, records: [Verdict]) -> Frame {
+pub fn draw(app: App) -> Frame {
   var frame = Frame.new((board_columns, board_rows))
   for row, line in houseboat { frame.put(2, row + 1, line, Style { color: :yellow }) }
   frame.put(23, 3, "@", carrier_style)
   frame.put(0, 5, "~".repeat(board_columns), Style { color: :numbered(32) })
   frame.put(32, 2, "MAIL FOR WANDERING HOUSEBOATS", strong)
   frame.put(32, 3, "Every address is on its way somewhere else.", muted)
-  for at, puzzle in puzzles {
-    is_selected = at == selected
-    title = "{if is_selected { '►' } else { ' ' }} {at + 1}  {puzzle.title}"
-    record = match records[at] {
-      :unfinished => run("")
-      :on_target => run("★ {words.headline(records[at])}", success)
-      :late(_) => run("✓ {words.headline(records[at])}")
-    }
+  rows = app.rows()
+  for at, puzzle in rows { frame.put_row(4, at + 7, listing(app, puzzle)) }
+  frame.put(4, rows.size + 8, app.level.story, Style {})
+  frame
+}
 
-    load = "  {puzzle.boats.size} boats, {puzzle.mail.size} deliveries    "
-    frame.put_row(4, at + 8, [
-      run(title.pad_end(18), Style { reverse: is_selected }),
-      run(load, muted),
-      record,
-    ])
+fn listing(app: App, puzzle: PuzzleId) -> Row {
+  (title, detail) = match puzzle {
+    :handmade(at) => (
+      "{at + 1}  {puzzles[at].title}",
+      "{puzzles[at].boats.size} boats, {puzzles[at].mail.size} deliveries",
+    )
+    :graded(grade, number) =>
+      ("   {puzzle_title(grade, number)}", "{app.perfect_count(grade)} perfect so far")
   }
 
-  frame.put(4, puzzles.size + 10, puzzles[selected].story, Style {})
-  frame
+  verdict = app.record(puzzle)
+  record = match verdict {
+    :unfinished => run("")
+    :on_target => run("★ {words.headline(verdict)}", success)
+    :late(_) => run("✓ {words.headline(verdict)}")
+  }
+
+  is_selected = puzzle == app.puzzle
+  [
+    run("{if is_selected { '►' } else { ' ' }} {title}".pad_end(18), Style {
+      reverse: is_selected,
+    }),
+    run("  {detail}".pad_end(27), muted),
+    record,
+  ]
 }
 
 pub fn draw_help() -> Frame {
