@@ -3,6 +3,7 @@ import ./catalog { PuzzleId, look_up }
 import ./desk { Command, Desk, can_place, changes_to, obeys, tiles_with }
 import ./grades { Grade, Number }
 import ./level { Level, is_level_of, is_town_of }
+import ./number_entry { Digit, NumberEntry }
 import ./playback { Playback, is_next_beat }
 import ./puzzles { puzzles }
 import ./rules { Tile }
@@ -10,7 +11,12 @@ import ./scene { ticks_per_turn }
 import ./verdict { Verdict, better, is_as_good, judge }
 import ./words
 
-pub type Screen = menu | planning | playing(Playback) | outcome(review: Text)
+pub type Screen =
+  | menu
+  | numbering(NumberEntry)
+  | planning
+  | playing(Playback)
+  | outcome(review: Text)
 
 pub type App {
   pub readonly screen: Screen = :menu,
@@ -38,7 +44,7 @@ pub type App {
   claim not @shelved.has(@puzzle)
   // What's playing is the round that it's said to be, and a review is of the plan as it now stands.
   claim match @screen {
-    :menu | :planning => true
+    :menu | :numbering(_) | :planning => true
     :playing(playback) => match playback.round {
       :own => identical(playback.plan, @desk.plan)
       :fastest => identical(playback.plan, @level.best)
@@ -121,6 +127,27 @@ pub fn App.change_number(edit self, change: Int) {
 
   if @puzzle is :graded(grade, number) and Number.of(number + change) is some(changed) {
     @select(:graded(grade, changed))
+  }
+}
+
+pub fn App.ask_for_number(edit self, grade: Grade) {
+  @notice = none
+  @screen = :numbering(NumberEntry(grade))
+}
+
+pub fn App.add_digit(edit self, digit: Digit) {
+  if edit @screen is :numbering(entry) { entry.add_digit(digit) }
+}
+
+pub fn App.remove_digit(edit self) {
+  if edit @screen is :numbering(entry) { entry.remove_digit() }
+}
+
+pub fn App.open_typed_number(edit self) {
+  if edit @screen is :numbering(entry) {
+    number = entry.number() else return entry.refuse()
+    puzzle = PuzzleId.graded(entry.grade, number)
+    @open(puzzle)
   }
 }
 

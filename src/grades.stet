@@ -1,9 +1,9 @@
 // The grades of the puzzles that the game makes.
 
-pub table Grade | title: Str | boats: Size | deliveries: Size | fewest_replies: Size {
-  easy          | "Easy"     | 2           | 3                | 1
-  medium        | "Medium"   | 3           | 4                | 1
-  hard          | "Hard"     | 4           | 6                | 2
+pub table Grade | title: Str | key: Char | boats: Size | deliveries: Size | fewest_replies: Size {
+  easy          | "Easy"     | 'e'       | 2           | 3                | 1
+  medium        | "Medium"   | 'm'       | 3           | 4                | 1
+  hard          | "Hard"     | 'h'       | 4           | 6                | 2
 }
 
 // The earliest and latest turns that a target may be.

@@ -2,6 +2,8 @@
 import extra/term_ui as ui
 import extra/tui { Frame, Run, Style }
 import ./app { App, is_same_game }
+import ./grades { Grade }
+import ./number_entry { NumberEntry }
 import ./playback { Playback, beat }
 import ./puzzles { puzzles }
 import ./scene { ticks_per_turn }
@@ -17,7 +19,7 @@ const race_bar_columns = 30
 
 const choosing_keys = [
   "↑↓:choose|Enter:open|digit:open by number|?:how to play|q:quit",
-  "←→:change a grade's number",
+  "←→:change a grade's number|e m h:type an Easy, Medium or Hard number",
 ]
 
 const planning_keys = [
@@ -39,6 +41,7 @@ pub fn show(edit app: App, columns: Int, rows: Int) {
     _ if not has_room => ask_for_room()
     _ if app.shows_help => help(edit app)
     :menu => choosing(edit app)
+    :numbering(entry) => numbering(edit app, entry)
     :planning => planning(edit app)
     :playing(playback) => playing(edit app, playback)
     :outcome(review) => outcome(edit app, review)
@@ -108,6 +111,27 @@ fn choosing(edit app: App) {
   for puzzle in 0..puzzles.size {
     if is_number_typed(puzzle + 1) { app.open(:handmade(puzzle)) }
   }
+
+  for grade in Grade.all {
+    if is_typed(grade.key) { app.ask_for_number(grade) }
+  }
+}
+
+fn numbering(edit app: App, entry: NumberEntry) {
+  page([], () => menu.draw(app))
+  ui.dialog("number", "Which number?", width: :fixed(dialog_columns), gap: 1, () => {
+    ui.styled_text([run("{entry.grade.title} {entry.digits}", strong), run("_", muted)])
+    if entry.was_refused { ui.styled_text([run(words.number_range, warning)]) }
+    ui.styled_text(key_hints("Enter:open|Backspace:remove a digit|Esc:back|q:quit"))
+    for digit in 0..=9 {
+      if is_number_typed(digit) { app.add_digit(digit) }
+    }
+
+    if ui.is_pressed(:backspace) { app.remove_digit() }
+    if ui.is_pressed(:enter) { app.open_typed_number() }
+    if ui.is_pressed(:escape) { app.show_menu() }
+    if is_typed('q') { quit_or_ask(edit app) }
+  })
 }
 
 fn planning(edit app: App) {

@@ -1,5 +1,6 @@
 // A Session runs the view with no terminal.
 import ./catalog { PuzzleId, look_up }
+import ./grades { Number }
 import ./rules { Tile }
 import ./samples { delivery_turns, wander }
 import ./screen/timetable
@@ -393,6 +394,8 @@ test "the playback stands still in a small terminal, and then goes on" {
 // Every kind of screen, and keys that get there with a plan to lose.
 table Showing | keys: Str {
   list        | "b1\x1b"
+  number      | "b1\x1bh4"
+  no_number   | "b1\x1bh0\r"
   help        | "b1?"
   plan        | "b1\x1b[C"
   refusal     | "b2"
@@ -401,7 +404,7 @@ table Showing | keys: Str {
   fastest     | "w\r\rs"
 }
 
-const game_keys: List<Text> = "abcdwxusny1239? \r\t\x7f\x1b".char_list().map(key => "{key}")
+const game_keys: List<Text> = "abcdehmwxusny01239? \r\t\x7f\x1b".char_list().map(key => "{key}")
   + "ABCDHF".char_list().map(key => "\x1b[{key}")
 
 fn game_key(pick: u8) -> Str { game_keys[pick % game_keys.size] }
@@ -597,4 +600,107 @@ test "a late round is listed, but only a perfect one is counted" {
   expect selected_row(player.press("\rx{keys_for_fastest(player.app)}\r\r\r\x1b"))
     == "Easy 2 2 perfect so far ★ A perfect round"
   expect player.press("q").contains("You'd lose 2 plans and 2 records")
+}
+
+test "Hard 212 is the same, whatever was opened before" {
+  var first = fresh_game(), second = fresh_game()
+  screen = first.press("h212\r")
+  expect open_title(screen) == "Hard 212"
+  expect second.press("e5\r\x1bh211\r\x1b3\x1bH0212\r") == screen
+}
+
+test "any number of any grade can be typed, and is then on its row" (
+  grade: Grade,
+  number: Number,
+  is_formal: Bool,
+) {
+  var player = fresh_game()
+  keys = if is_formal {
+    "{grade.title[..1]}{number.zero_pad(4)}"
+  } else {
+    "{grade.name[..1]}{number}"
+  }
+
+  expect open_title(player.press("{keys}\r")) == "{grade.title} {number}"
+  expect selected_row(player.press("\x1b{down}{up}")) == "{grade.title} {number} 0 perfect so far"
+}
+
+test "a number has up to four digits, and isn't empty or zero" {
+  var player = fresh_game()
+  range = "The number is from 1 to 9999."
+  expect not player.press("m").contains(range)
+  expect player.press("\r").contains(range)
+  expect not player.press("0").contains(range)
+  expect player.press("\r").contains(range)
+  expect not player.press("\x7f").contains(range)
+  expect player.press("12x345").contains("Medium 1234_")
+  expect open_title(player.press("\x7f\r")) == "Medium 123"
+  list = player.press("\x1b")
+  expect selected_row(list) == "Medium 123 0 perfect so far"
+  expect player.press("{each("m", "e")}7\x1b") == list
+  expect open_title(player.press("7")) == "Regatta"
+}
+
+test "other keys do nothing while a number is asked for" {
+  var player = fresh_game()
+  screen = player.press(each("e", "e\r", "e12"))
+  app = copy player.app
+  for key in [up, down, left, right, "e", "M", "h", "?", " ", "\t", "-", "n", "y"] {
+    expect player.press(key) == screen and player.app == app
+  }
+
+  _ = player.press("q")
+  expect player.session.has_quit()
+}
+
+test "four plans are kept while fifty other puzzles are opened" {
+  set_time_limit(120s)
+  var player = fresh_game()
+  _ = player.press("e1\rw\x1bm1\rww\x1be2\rwww\x1b1b")
+  for number in 1..=50 {
+    expect open_title(player.press("\x1bh{number}\r")) == "Hard {number}"
+    expect player.app.desk.plan.tiles.is_empty()
+  }
+
+  expect player.press("q").contains("You'd lose 4 plans,")
+  _ = player.press("n\x1b1")
+  expect player.app.desk.plan.tiles == [Tile.walk('B')]
+  for (keys, waits) in [("e1", 1), ("e2", 3), ("m1", 2)] {
+    _ = player.press("\x1b{keys}\r")
+    expect player.app.desk.plan.tiles == List.filled(waits, Tile.wait)
+    expect player.app.desk.cursor == waits
+  }
+
+  _ = player.press("u")
+  expect player.app.desk.plan.tiles == [Tile.wait]
+}
+
+test "nothing comes after 9999" {
+  var player = fresh_game()
+  expect open_title(player.press("e9999\r")) == "Easy 9999"
+  list = player.press("\r\rn")
+  expect selected_row(list) == "Easy 9999 0 perfect so far" and player.press(right) == list
+  _ = player.press("q")
+  expect player.session.has_quit()
+}
+
+test "a half-typed number survives the question about quitting, and a pause" {
+  var player = fresh_game()
+  screen = player.press("\rb\x1bh4")
+  expect screen.contains("Hard 4_") and player.press("q").contains("Quit?")
+  expect player.press("2") == screen
+  _ = player.resize(60, 20)
+  _ = player.press("7\r")
+  expect player.resize(80, 24) == screen
+  expect open_title(player.press("\r")) == "Hard 4"
+}
+
+test "the fastest round of any graded puzzle can be drawn at each turn, typed, and is perfect" (
+  grade: Grade,
+  number: Number,
+) {
+  var player = fresh_game()
+  _ = player.press("{grade.key}{number}\r")
+  _ = player.press("{keys_for_fastest(player.app)}{left.repeat(player.app.level.target())}")
+  expect player.press("\r\r").contains("A perfect round")
 }

@@ -1,5 +1,6 @@
 // What the game says to the player.
 import ./desk { Refusal }
+import ./grades { last_number }
 import ./level { Level }
 import ./plan { Plan, changes_hands }
 import ./playback { Round }
@@ -8,6 +9,7 @@ import ./town { Town }
 import ./verdict { Verdict, is_in_reach, judge, slips_away_at, wrong_turning }
 
 pub const ready = "Everything is delivered. Press Enter to play the round."
+pub const number_range = "The number is from 1 to {last_number}."
 
 // `here` is where waiting would leave the carrier.
 pub fn look_ahead(here: Stop) -> Text {

@@ -58,7 +58,7 @@ fn listing(app: App, puzzle: PuzzleId) -> Row {
       "{puzzles[at].boats.size} boats, {puzzles[at].mail.size} deliveries",
     )
     :graded(grade, number) =>
-      ("   {puzzle_title(grade, number)}", "{app.perfect_count(grade)} perfect so far")
+      ("{grade.key}  {puzzle_title(grade, number)}", "{app.perfect_count(grade)} perfect so far")
   }
 
   verdict = app.record(puzzle)
