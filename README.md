@@ -1,6 +1,6 @@
 # Mail for Wandering Houseboats
 
-A route-planning puzzle for the terminal. Every address is a houseboat on its own posted loop, and you can ride one customer's boat to catch another. Place walk, wait and board tiles on the day's plan, watch the round play out, and see how it compares with the earliest possible finish. There are nine puzzles, on four maps.
+A route-planning puzzle for the terminal. Every address is a houseboat on its own posted loop, and you can ride one customer's boat to catch another. Place walk, wait and board tiles on the day's plan, watch the round play out, and see how it compares with the earliest possible finish. There are nine handmade puzzles on four maps, and the game makes 9999 more in each of three grades.
 
 ```
 Turn 5      0  1  2  3  4 [5] 6  7  8  9 10
@@ -30,6 +30,33 @@ Press Enter to open the first puzzle. Then `b`, `1` and `w` make the plan above,
 | `q` | Quit. Nothing is saved, so it asks first if you have a plan or a record: `y` quits, and any other key goes back. Ctrl-C doesn't ask |
 
 With the cursor past the end of an unfinished plan, the map, the mailbag and the tiles on offer show how things would be if you waited. Those waits are dotted in the plan's row, as in `A..A`. Until you place a tile, they earn no check marks, and Enter doesn't play them.
+
+The timetable has the target turn in brackets. In the plan's row, letters are landings, `»»` is a walk, `__` a wait and `1►` a ride on boat 1. A playback's top row says whether it's your round or the fastest.
+
+## Graded puzzles
+
+A grade and a number always give the same puzzle, so you can tell a friend to try Hard 212.
+
+| Grade | Boats | Deliveries | Replies among them | Target turn |
+|-|-|-|-|-|
+| Easy | 2 | 3 | 1 or more | 6 to 10 |
+| Medium | 3 | 4 | 1 or more | 11 to 15 |
+| Hard | 4 | 6 | 2 or more | 16 to 22 |
+
+- Each has its own loops and mail, on one of the four maps. Numbers 1 to 100 of a grade all differ in more than names.
+- A loop takes 4 to 10 turns and calls at two landings or more. No boat is faster than the fastest in the nine.
+- Every boat gets mail, no reply goes to the boat that wrote it, and nothing is delivered on turn 0.
+- No name is repeated, and the line of story is true.
+- Walking and waiting alone can't meet the target.
+
+Each grade has a row on the list, with that puzzle's record and how many of the grade you've played perfectly.
+
+| Key | What it does on the list |
+|-|-|
+| ↑ ↓, Enter | Choose a row, and open it |
+| a digit | Open one of the nine |
+| ← → | Change the number on a grade's row |
+| `e`, `m`, `h` | Type an Easy, Medium or Hard number. Backspace removes a digit, Enter opens the puzzle and Esc goes back |
 
 ## What's checked
 
@@ -72,4 +99,4 @@ The tests also compare the solver with a plain model in random towns, and play e
 
 ## The code
 
-In src/, town, rules and plan hold the rules, and solver finds the target. The puzzles are in puzzles.stet, and their maps are drawn in charts/. view.stet has the keys, and screen/ the drawing.
+In src/, town, rules and plan hold the rules, and solver finds the target. The nine puzzles are in puzzles.stet, and their maps are drawn in charts/. generator makes the graded ones out of random drafts, and catalog names them all. view.stet has the keys, and screen/ the drawing.

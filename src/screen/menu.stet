@@ -16,7 +16,8 @@ const houseboat = [
 ]
 
 const help = [
-  ("The job", "You are the carrier, @. Deliver all the mail by the target turn."),
+  ("The job", "You are the carrier, @. Deliver all the mail by the target turn,"),
+  ("", "which has brackets on the timetable, as in [5]."),
   ("Boats", "Each repeats its posted loop, which is its row of the timetable."),
   ("", "A letter is a landing, ~ is open water, and │ starts a new lap."),
   ("", "On the map, 1B is boat 1 moored at B, and 1► is under way."),
@@ -24,16 +25,16 @@ const help = [
   ("", "You collect a reply (↳) by delivering the mail above it."),
   ("", "■ is in your bag, · isn't collected yet, and ✓ is delivered."),
   ("", ""),
-  ("Walk", "Type a landing's letter. A towpath takes the turns marked on it."),
-  ("Wait", "Press w or Space to stay where you are for a turn."),
-  ("Board", "Type the number of a boat at your landing, to ride to its next"),
+  ("Walk »»", "Type a landing's letter. A towpath takes the turns marked on it."),
+  ("Wait __", "Press w or Space to stay where you are for a turn."),
+  ("Board 1►", "Type the number of a boat at your landing, to ride to its next"),
   ("", "call. Type it again to stay aboard."),
-  ("", ""),
   ("Time", "← and → move the time cursor, and Home and End go to the ends of"),
   ("", "the plan. Inside the plan, a tile replaces those from there on."),
   ("", "Past its end, you see how things would be if you waited (..), and"),
   ("", "a tile adds those waits before it. One u undoes either."),
-  ("", ""),
+  ("Grades", "Easy, Medium and Hard each have puzzles numbered 1 to 9999."),
+  ("", "On the list, ← and → change the number, and e, m or h asks for one."),
   ("Pause", "The game stands still while the terminal is under 80 by 24."),
   ("Quit", "Nothing is saved, so q asks first if you have a plan or a record."),
 ]
