@@ -5,6 +5,7 @@ import ./rules { Tile }
 import ./samples { delivery_turns, wander }
 import ./screen/timetable
 import ./solver { fastest_finish }
+import ./verdict { Verdict }
 
 const up = "\x1b[A"
 const down = "\x1b[B"
@@ -706,4 +707,39 @@ test "the fastest round of any graded puzzle can be drawn at each turn, typed, a
   _ = player.press("{grade.key}{number}\r")
   _ = player.press("{keys_for_fastest(player.app)}{left.repeat(player.app.level.target())}")
   expect player.press("\r\r").contains("A perfect round")
+}
+
+// Few enough to be come back to, and alike enough to be mixed up.
+table Place  | keys: Str {
+  first_post | "1"
+  by_return  | "2"
+  easy_1     | "e1\r"
+  easy_2     | "e1\r\x1b{right}\r"
+  medium_1   | "m1\r"
+}
+
+type Work = nothing | wait | look_ahead | clear | undo | solve
+type Visits = List<(Place, Work)> where it.size <= 12
+
+// Returns the puzzle's screen after the work, and its record.
+fn Player.visit(edit self, place: Place, work: Work) -> (Text, Verdict) {
+  _ = @press(place.keys)
+  screen = @press(match work {
+    :nothing => ""
+    :wait => "w"
+    :look_ahead => right
+    :clear => "x"
+    :undo => "u"
+    :solve => "x\x1b[H{keys_for_fastest(@app)}\r\r\r"
+  })
+
+  _ = @press("\x1b")
+  (screen, @app.record(@app.puzzle))
+}
+
+test "each puzzle is just as it would be if no other had been played" (visits: Visits) {
+  var rover = fresh_game(), stayers = Place.all.map(_ => fresh_game())
+  for (place, work) in visits {
+    expect rover.visit(place, work) == stayers[Int(place)].visit(place, work)
+  }
 }

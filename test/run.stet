@@ -54,13 +54,21 @@ fn main() {
 
   wait_for(terminal, edit screen, "The Wedding    4 boats, 6 deliveries    ★")
 
+  // The last puzzle of all has no next one, so n goes to the list.
+  terminal.add("h9999\r".bytes)
+  wait_for(terminal, edit screen, "0 of 6 delivered")
+  terminal.add("w\r".bytes)
+  wait_for(terminal, edit screen, "Mail still to deliver")
+  terminal.add("n{"\x1b[D".repeat(500)}".bytes)
+  wait_for(terminal, edit screen, "► h  Hard 9499")
+
   // A plan has no limit, so try a long one in the largest puzzle: cleared, restored and played.
   terminal.add("9x{"w".repeat(1000)}xu".bytes)
   wait_for(terminal, edit screen, "Turn 1000")
   terminal.add("\r\r".bytes)
   wait_for(terminal, edit screen, "Mail still to deliver")
   terminal.add("q".bytes)
-  wait_for(terminal, edit screen, "You'd lose 9 plans and 9 records")
+  wait_for(terminal, edit screen, "You'd lose 10 plans and 9 records")
   terminal.add("y".bytes)
 
   // Read to the end, since it can't end while the terminal's buffer is full.
