@@ -69,14 +69,19 @@ Proved, for every plan in any town:
 - "You can still meet the target" is said of an unfinished plan just when more tiles could meet it. "The target slipped away on turn N" names the stop where it could be met before your tile, and not after.
 - Each item that's delivered changes hands at just one stop, with its boat there. Those deliveries, and no others, are picked for the timetable's check marks and the playback's words.
 
+Proved, for every graded puzzle:
+- It depends on nothing but its grade and number.
+- Its target is in its grade's range, every plan that meets it boards a boat, and nothing is delivered on turn 0. These are checked each time that a puzzle is made, and a draft that fails is thrown away. The proof is that the checks let no bad draft through.
+
 Proved, for each action that the game has:
 - The open plan, and each one that's kept while you're in another puzzle, has its own puzzle's boats, mail and towpaths. Changing puzzles or screens loses none of them.
+- The selected puzzle, if it's graded, has its number on its grade's row.
 - A tile is placed just when the rules allow it and mail is left to deliver. It follows the tiles that have ended by the time cursor, and the waits that a look ahead supposes. If those waits finish the round, waiting places just them, and other tiles are refused.
 - One undo removes all that placing a tile added. A refused tile changes no plan, and nor does moving the cursor.
 - Taking back removes just the last tile, clearing removes them all, and undo goes back through every change in order.
 - A round is judged against its own puzzle's target, so it's perfect just when no plan finishes sooner.
 - A record only improves, and only to the verdict on your own plan for that puzzle.
-- Playing your round plays the plan on your desk, showing the fastest plays one that meets the target, and a review is always of the plan as it now stands.
+- Playing your round plays the plan on your desk, and showing the fastest plays one that meets the target. Neither is ever taken for the other, and a review is always of the plan as it now stands.
 - The playback skips no instant of the plan, pauses for only so long, and doesn't end by itself before the plan does.
 - The reason for refusing a tile is dropped when you leave the plan.
 
@@ -87,11 +92,13 @@ Proved, for every key and beat of the timer:
 The proofs stop short of the screen: they cover what's chosen to be shown, and not the drawing or the wording. They take a puzzle's loops and towpaths as they were read, and don't rule out a panic or a search that never ends.
 
 Only tested:
-- That you can't be stranded. The test tries every position that can be reached in each of the nine puzzles. The rules are proved to repeat with the boats' laps, so that covers plans of any length.
+- That you can't be stranded. The test tries every position that can be reached in each of the nine puzzles. The rules are proved to repeat with the boats' laps, so that covers plans of any length. It also tries a puzzle of each grade on each map.
+- That every graded puzzle opens within a second, and has the boats, loops and mail that its grade promises, with no name repeated. Also that you can't be stranded in it, since every boat can be reached from any landing that you can get to. slow/every_puzzle.stet tries all 29,997, and has to be run by hand. The other tests try a sample, and don't time it.
+- That the first hundred of a grade differ and use all four maps. On a sample, that the story is true, that the tiles fit the screen, and that an edit hasn't changed which puzzle a number gives.
 - Reading the posted loops, and the towpaths from a map's drawing. Every map's towpaths are compared with a count by hand.
-- Which key does what, including the answer to the question about quitting. Also the playback's timer, reading the terminal's size, and where the time cursor goes.
+- Which key does what, including typing a number and answering the question about quitting. Also the playback's timer, reading the terminal's size, and where the time cursor goes.
 - That a look ahead is drawn with the same map, mail and tiles as if you'd typed each wait.
-- All that's drawn or worded, including the names in a delivery, the replies that it tells of, the place of each check mark, the verdict's headline and the row that a record is listed on.
+- All that's drawn or worded, including the names in a delivery, the replies that it tells of, the place of each check mark, the target's brackets, the verdict's headline, the row that a record is listed on and the count of perfect rounds.
 
 Checked as a puzzle is loaded, and tested for all nine: that it can be finished within 60 turns, that its mail is for boats that it has, and that each reply answers an earlier item.
 

@@ -5,8 +5,8 @@ import random { Rng }
 import ./chart { Chart }
 import ./drafts { draft_boats, draft_mail }
 import ./grades { Grade, Number, puzzle_title, target_range }
-import ./level { town_of }
-import ./on_foot { can_finish_on_foot }
+import ./level { Level, is_level_of, town_of }
+import ./on_foot { can_finish_on_foot, needs_a_ride }
 import ./plan { Plan }
 import ./puzzles { Puzzle, drawings }
 import ./rules { Stop, choices }
@@ -16,7 +16,18 @@ import ./town { Town }
 // What there's room for beside the map, under the fullest mailbag.
 const most_tiles_offered = 5
 
+// Its target is in the grade's range and can't be met on foot, and nothing is delivered on turn 0.
+spec fn is_of_grade(grade: Grade, level: Level) -> Bool {
+  target_range(grade).0 <= level.target() <= target_range(grade).1
+    and needs_a_ride(level.best.town.value, level.target())
+    and not level.best.stops[0].delivered.has(true)
+}
+
 pub fn generate(grade: Grade, number: Number) -> Puzzle uses nothing {
+  claim every level: Level {
+    if is_level_of(result, level) { is_of_grade(grade, level) }
+  }
+
   // Two numbers could draw the same puzzle. With these seeds, the tests show that 1 to 100 don't.
   var rng = random.stream(number, Int(grade))
   drawing = drawings[(number - 1) % drawings.size]
@@ -33,8 +44,13 @@ pub fn generate(grade: Grade, number: Number) -> Puzzle uses nothing {
 }
 
 fn plays_to_grade(grade: Grade, town: Town) -> Bool {
+  claim every level: Level {
+    if result and identical(level.best.town.value, town) { is_of_grade(grade, level) }
+  }
+
   (earliest, latest) = target_range(grade)
   blank = Plan(town)
+  proof solver.every_plan_starts_blank(blank)
   if blank.end().delivered.has(true) { return false }
   best = fastest_finish(blank, latest) else return false
   best.end().turn >= earliest and not can_finish_on_foot(town, best.end().turn)

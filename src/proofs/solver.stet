@@ -23,7 +23,7 @@ spec fn is_explored_before(town: Town, reached: Reached, turn: Int) -> Bool {
   }
 }
 
-proof fn step_has_one_end(town: Town, from: Stop, tile: Tile, a: Stop, b: Stop) {
+pub proof fn step_has_one_end(town: Town, from: Stop, tile: Tile, a: Stop, b: Stop) {
   require is_step(town, from, tile, a) and is_step(town, from, tile, b)
   claim a == b
 
