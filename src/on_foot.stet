@@ -21,7 +21,7 @@ pub fn can_finish_on_foot(town: Town, last_turn: Turn) -> Bool {
   // Towpaths lead to only a few landings, so a list is quick enough.
   var reached: List<Stop> = [first_stop(town)], explored = 0
   while explored < reached.size {
-    invariant reached.size > 0 and reached[0] == first_stop(town)
+    // No stop so far is a finish, and every walk or wait from one has been followed.
     invariant every at in 0..explored {
       not reached[at].is_finished() and is_explored(town, last_turn, reached, reached[at])
     }
@@ -42,7 +42,6 @@ fn explore(town: Town, last_turn: Turn, edit reached: List<Stop>, from: Stop) {
 
   tiles = choices(town, from)
   for at, tile in tiles {
-    invariant (old reached).is_prefix_of(reached)
     invariant every done in 0..at { is_tried(town, last_turn, reached, from, tiles[done]) }
 
     if tile is :board(_) { continue }

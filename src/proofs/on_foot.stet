@@ -19,10 +19,7 @@ proof fn stays_among_reached(round: Plan, at: Size, last_turn: Int, reached: [St
   require every stop in reached { is_explored(round.town.value, last_turn, reached, stop) }
   claim reached.has(round.stops[at])
 
-  if at > 0 {
-    stays_among_reached(round, at - 1, last_turn, reached)
-    prove is_tried(round.town.value, last_turn, reached, round.stops[at - 1], round.tiles[at - 1])
-  }
+  if at > 0 { stays_among_reached(round, at - 1, last_turn, reached) }
 }
 
 proof fn none_finish_on_foot(town: Town, last_turn: Int, reached: [Stop]) {
