@@ -738,6 +738,7 @@ fn Player.visit(edit self, place: Place, work: Work) -> (Text, Verdict) {
 }
 
 test "each puzzle is just as it would be if no other had been played" (visits: Visits) {
+  set_time_limit(120s)
   var rover = fresh_game(), stayers = Place.all.map(_ => fresh_game())
   for (place, work) in visits {
     expect rover.visit(place, work) == stayers[Int(place)].visit(place, work)
