@@ -102,7 +102,7 @@ Only tested:
 
 Checked as a puzzle is loaded, and tested for all nine: that it can be finished within 60 turns, that its mail is for boats that it has, and that each reply answers an earlier item.
 
-The tests also compare the solver with a plain model in random towns, and play every puzzle to its target in the built program.
+The tests also compare the solver and the search on foot with a plain model in random towns, and play each of the nine puzzles to its target in the built program.
 
 ## The code
 
