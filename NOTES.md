@@ -1,13 +1,13 @@
 # Notes
 
 ## Open questions
-None.
+Should the fastest round keep a stroll that its mail depends on? The ticket has every stroll become waits, but then 6,563 of the 30,006 puzzles would show a round that leaves mail in the bag. In Round Robin, the walk from F to C and back makes two deliveries. Rules 2, 4 and 9 outrank the ticket, so for now such a stroll stays, and the rest become waits.
 
 ## Rules that must always hold
 1. I can board a boat only when it's at my landing on that turn, and walk only where there's a towpath.
 2. Mail is handed over only when its boat and I share a landing on the same turn, and it always is then.
 3. A reply is never delivered before I've collected it.
-4. The target is the true minimum: some plan meets it, and no plan beats it.
+4. The target is the true minimum: the fastest round that I'm shown meets it, and no plan beats it.
 5. Every boat keeps to its posted loop, whatever I do.
 6. The round that plays out is the one that I planned.
 7. I'm never stranded: whatever I've planned so far, the round can still be finished.
@@ -17,6 +17,8 @@ None.
 11. No plan, cursor, undo, playback or record changes while the terminal is too small, or while I'm being asked whether to quit.
 12. A grade and number always give the same puzzle, in any run, whatever I did before.
 13. Every graded puzzle opens within a second, and is as its grade promises in README.md.
+14. My own plan is never changed for me. If I pace up and down, that's what is shown, played and judged.
+15. Every puzzle keeps its map, boats, mail and story, however its fastest round is chosen.
 
 ## Other rules
 - The round starts at landing A on turn 0, with every parcel in the bag.
@@ -33,6 +35,8 @@ None.
 - An unfinished plan can be played. It gets no time, but is told whether the target can still be met.
 - A round is recorded when its outcome is shown, so leaving the playback with Esc earns no record. Nor does watching the fastest round.
 - A playback says throughout whether it's my round or the fastest. That goes by which I asked for, even if their tiles are the same.
+- A stroll is leaving a landing on foot and walking back to it, with no boat boarded in between. The fastest round waits at that landing instead, once for each turn, and its other tiles stay on their turns.
+- Strolls are taken from the start of the round: the one that starts first, and of those the longest. One is passed over only if waiting would leave mail undelivered, whichever later strolls became waits too. Shorter strolls inside it, and those that overlap it, are then taken in the same way.
 - A grade's numbers take the four maps in turn.
 - A boat's speed is the squares of water between two calls, over the turns that it takes. The fastest in the nine puzzles does 8 a turn, and none in a graded puzzle does more.
 - A graded puzzle never has more than five tiles on offer at once, so that they all fit beside the map.
