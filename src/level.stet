@@ -3,6 +3,7 @@ import ./chart { Chart }
 import ./plan { Plan }
 import ./puzzles { Puzzle }
 import ./solver { fastest_finish }
+import ./strolls { without_pacing }
 import ./town { Boat, Mail, Town, Turn }
 
 // A puzzle that takes longer than this is a mistake in its design, which the tests would show.
@@ -48,7 +49,7 @@ pub fn Level.new(puzzle: Puzzle) -> Level {
   blank = Plan(town_of(chart, puzzle.boats, puzzle.mail))
   best = fastest_finish(blank, longest_target) else panic("{puzzle.title} can't be finished")
   proof solver.every_plan_starts_blank(blank)
-  Level { title: puzzle.title, story: puzzle.story, chart, best }
+  Level { title: puzzle.title, story: puzzle.story, chart, best: without_pacing(best) }
 }
 
 pub fn Level.target(self) -> Turn {
