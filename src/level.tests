@@ -1,9 +1,14 @@
 import ./chart { chart_columns, chart_rows }
 import ./samples { wander }
 import ./puzzles { puzzles }
+import /test/pacing { fastest_round_fault }
 
 // A separate search, written in another language, found the same targets.
 expect puzzles.map(puzzle => Int(Level(puzzle).target())) == [5, 8, 10, 10, 12, 13, 15, 14, 21]
+
+test "no fastest round has a needless stroll, or has lost another tile" {
+  expect fastest_round_fault(Level(puzzles[each(0..puzzles.size)])) is none
+}
 
 test "every chart fills the map, and names its landings" {
   chart = Level(puzzles[each(0..puzzles.size)]).chart

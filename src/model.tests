@@ -3,8 +3,11 @@
 import random
 import ./on_foot { can_finish_on_foot }
 import ./plan { Plan }
+import ./samples { wander }
 import ./solver { fastest_finish }
+import ./strolls { without_pacing }
 import ./town { Boat, Mail, Town }
+import /test/pacing { pacing_fault }
 
 const last_turn = 9
 
@@ -88,4 +91,13 @@ test "a round can be finished on foot just when the model's can, in random towns
   for turn in 0..=last_turn {
     expect can_finish_on_foot(sketch.town(), turn) == (finish is some(end) and end <= turn)
   }
+}
+
+test "a round that wanders loses just its needless strolls, in random towns" (
+  seed: u64,
+  picks: [u8; 10],
+) {
+  start = wander(Plan(random_sketch(seed).town()), picks)
+  round = fastest_finish(start, start.end().turn + last_turn) else return
+  expect pacing_fault(round, without_pacing(round)) is none
 }
