@@ -35,6 +35,7 @@ pub fn Plan.followed_by(take self, tile: Tile) -> Plan? {
   claim if result is some(longer) {
     identical(longer.town, old @town)
       and longer.tiles == old @tiles + [tile]
+      and longer.stops == old @stops + [longer.end()]
       and is_step(longer.town.value, (old self).end(), tile, longer.end())
   }
 
@@ -46,6 +47,7 @@ pub fn Plan.followed_by(take self, tile: Tile) -> Plan? {
 pub fn Plan.first_tiles(self, count: Size) -> Plan {
   require count <= @tiles.size
   claim identical(result.town, @town) and result.tiles == @tiles[..count]
+  claim result.stops == @stops[..count + 1]
 
   Plan { town: @town, tiles: @tiles[..count], stops: @stops[..count + 1] }
 }
@@ -69,11 +71,12 @@ pub fn Plan.up_to(self, turn: Turn) -> Plan {
   spec kept = @stop_by(turn)
   claim identical(result.town, @town) and result.tiles.size >= kept
   claim result.tiles[..kept] == @tiles[..kept] and result.stops[kept] == @stops[kept]
+  claim every at in 0..kept { result.stops[at] == @stops[at] }
   claim every at in kept..result.tiles.size {
     result.tiles[at] is :wait and not result.stops[at].is_finished()
   }
 
-  claim result.end().turn <= turn
+  claim result.end().turn <= turn and result.end().landing == @stops[kept].landing
   claim if turn <= @end().turn {
     result.tiles.size == kept
   } else {

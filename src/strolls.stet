@@ -1,6 +1,7 @@
 // Has the carrier wait instead of strolling, which is leaving a landing on foot and walking back to
 // it with no boat boarded in between.
 import ./plan { Plan }
+import ./rules
 
 // Returns the round with waits in place of its strolls, apart from any that the mail depends on.
 pub fn without_pacing(round: Plan) -> Plan {
@@ -47,7 +48,17 @@ fn follow(round: Plan, at: Size, take so_far: Plan) -> Plan? {
     if follow(round, end, so_far.up_to(round.stops[end].turn)) is some(plan) { return plan }
   }
 
-  follow(round, at + 1, so_far.followed_by(tile) else panic("the round played this tile from here"))
+  spec from = so_far.end()
+  longer = so_far.followed_by(tile) else panic("the round played this tile from here")
+  proof rules.mail_changes_no_arrival(
+    round.town.value,
+    tile,
+    round.stops[at],
+    round.stops[at + 1],
+    from,
+    longer.end(),
+  )
+  follow(round, at + 1, longer)
 }
 
 // Returns the positions of the stops that end a stroll from this one, earliest first.
