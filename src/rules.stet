@@ -157,10 +157,6 @@ pub proof fn mail_changes_no_arrival(
   require is_step(town, from, tile, to) and is_step(town, other_from, tile, other_to)
   require other_from.landing == from.landing and other_from.turn == from.turn
   claim other_to.turn == to.turn and other_to.landing == to.landing
-
-  if tile is :board(at) and town.boats.get(at) is some(boat) {
-    prove not is_under_way(boat, to.turn) and not is_under_way(boat, other_to.turn)
-  }
 }
 
 // `later` is the same stop, this many turns on.
