@@ -67,6 +67,10 @@ fn main() {
   wait_for(terminal, edit screen, "Turn 1000")
   terminal.add("\r\r".bytes)
   wait_for(terminal, edit screen, "Mail still to deliver")
+
+  // The fastest round waits at H, and doesn't stroll to the Inn and back.
+  terminal.add("s".bytes)
+  wait_for(terminal, edit screen, "H__H__H__H__H__H__H")
   terminal.add("q".bytes)
   wait_for(terminal, edit screen, "You'd lose 10 plans and 9 records")
   terminal.add("y".bytes)
