@@ -33,6 +33,8 @@ With the cursor past the end of an unfinished plan, the map, the mailbag and the
 
 The timetable has the target turn in brackets. In the plan's row, letters are landings, `»»` is a walk, `__` a wait and `1►` a ride on boat 1. A playback's top row says whether it's your round or the fastest.
 
+The fastest round waits at a landing instead of walking away and back, unless waiting would leave mail undelivered. Your own plan is played as you placed it, pacing and all.
+
 ## Graded puzzles
 
 A grade and a number always give the same puzzle, so you can tell a friend to try Hard 212.
@@ -66,6 +68,7 @@ Proved, for every plan in any town:
 - A reply isn't delivered until you've met its writer and given them what it answers.
 - Looking past the end of a plan keeps its tiles and supposes only waits, up to the cursor's turn or the last delivery, whichever is first. They keep the same rules as waits that you type.
 - The target is the true minimum: one plan delivers everything by then, and none does so sooner.
+- Putting waits in place of a finished round's pacing costs no delivery and no turn. Each walk or ride that's left starts where and when it did before.
 - "You can still meet the target" is said of an unfinished plan just when more tiles could meet it. "The target slipped away on turn N" names the stop where it could be met before your tile, and not after.
 - Each item that's delivered changes hands at just one stop, with its boat there. Those deliveries, and no others, are picked for the timetable's check marks and the playback's words.
 
@@ -95,6 +98,7 @@ Only tested:
 - That you can't be stranded. The test tries every position that can be reached in each of the nine puzzles. The rules are proved to repeat with the boats' laps, so that covers plans of any length. It also tries a puzzle of each grade on each map.
 - That every graded puzzle opens within a second, and has the boats, loops and mail that its grade promises, with no name repeated. Also that you can't be stranded in it, since every boat can be reached from any landing that you can get to. slow/every_puzzle.stet tries all 29,997, and has to be run by hand. The other tests try a sample, and don't time it.
 - That the first hundred of a grade differ and use all four maps. On a sample, that the story is true, that the tiles fit the screen, and that an edit hasn't changed which puzzle a number gives.
+- Which of the fastest round's walks become waits, that it keeps every ride, and that no pacing is left where waiting would do. A plain model checks those in random towns, the nine puzzles and a sample of the graded ones, and slow/every_puzzle.stet checks them all.
 - Reading the posted loops, and the towpaths from a map's drawing. Every map's towpaths are compared with a count by hand.
 - Which key does what, including typing a number and answering the question about quitting. Also the playback's timer, reading the terminal's size, and where the time cursor goes.
 - That a look ahead is drawn with the same map, mail and tiles as if you'd typed each wait.
@@ -106,4 +110,4 @@ The tests also compare the solver and the search on foot with a plain model in r
 
 ## The code
 
-In src/, town, rules and plan hold the rules, and solver finds the target. The nine puzzles are in puzzles.stet, and their maps are drawn in charts/. generator makes the graded ones out of random drafts, and catalog names them all. view.stet has the keys, and screen/ the drawing.
+In src/, town, rules and plan hold the rules, solver finds the target, and strolls takes the pacing out of its round. The nine puzzles are in puzzles.stet, and their maps are drawn in charts/. generator makes the graded ones out of random drafts, and catalog names them all. view.stet has the keys, and screen/ the drawing.
