@@ -66,10 +66,10 @@ Proved, for every plan in any town:
 - You can board a boat just when its posted loop has it at your landing on that turn, and walk just where the town has a towpath.
 - Mail in your bag is delivered when you share a landing with its boat, and never otherwise.
 - A reply isn't delivered until you've met its writer and given them what it answers.
-- Looking past the end of a plan keeps its tiles and supposes only waits, up to the cursor's turn or the last delivery, whichever is first. They keep the same rules as waits that you type.
+- Looking past the end of a plan is the same as waiting there, until the cursor's turn or the last delivery, whichever is first.
 - The target is the true minimum: one plan delivers everything by then, and none does so sooner.
-- Putting waits in place of a finished round's pacing costs no delivery and no turn. Each walk or ride that's left starts where and when it did before.
-- "You can still meet the target" is said of an unfinished plan just when more tiles could meet it. "The target slipped away on turn N" names the stop where it could be met before your tile, and not after.
+- With its waits put in, the fastest round still delivers everything by the target. The mail is checked each time that the round is made, and pacing stays if waiting would leave some undelivered. Each walk or ride that's left starts where and when it did before.
+- "You can still meet the target" is said of an unfinished plan just when more tiles could meet it. "The target slipped away on turn N" names where and when you played the tile that put it out of reach.
 - Each item that's delivered changes hands at just one stop, with its boat there. Those deliveries, and no others, are picked for the timetable's check marks and the playback's words.
 
 Proved, for every graded puzzle:
@@ -79,26 +79,26 @@ Proved, for every graded puzzle:
 Proved, for each action that the game has:
 - The open plan, and each one that's kept while you're in another puzzle, has its own puzzle's boats, mail and towpaths. Changing puzzles or screens loses none of them.
 - The selected puzzle, if it's graded, has its number on its grade's row.
-- A tile is placed just when the rules allow it and mail is left to deliver. It follows the tiles that have ended by the time cursor, and the waits that a look ahead supposes. If those waits finish the round, waiting places just them, and other tiles are refused.
+- A tile is placed just when the rules allow it and mail is left to deliver. It goes after the tiles that have ended by the cursor's turn, and after any waits that you've looked ahead through. If those waits would finish the round, you can place them and nothing more.
 - One undo removes all that placing a tile added. A refused tile changes no plan, and nor does moving the cursor.
 - Taking back removes just the last tile, clearing removes them all, and undo goes back through every change in order.
 - A round is judged against its own puzzle's target, so it's perfect just when no plan finishes sooner.
 - A record only improves, and only to the verdict on your own plan for that puzzle.
-- Playing your round plays the plan on your desk, and showing the fastest plays one that meets the target. Neither is ever taken for the other, and a review is always of the plan as it now stands.
-- The playback skips no instant of the plan, pauses for only so long, and doesn't end by itself before the plan does.
+- Playing your round plays your own plan, and showing the fastest plays one that meets the target. After either, the outcome is about your own plan as it now stands.
+- The playback skips no instant of the plan, never gets stuck at a delivery, and doesn't end by itself before the plan does.
 - The reason for refusing a tile is dropped when you leave the plan.
 
 Proved, for every key and beat of the timer:
 - No plan, cursor, undo, playback or record changes while the terminal is under 80 by 24, or while you're asked whether to quit.
-- If any puzzle has a tile or a record, the game quits only from that question. Ctrl-C and signals don't go through the game.
+- If any puzzle has a tile or a record, the game asks before it quits. But Ctrl-C, a signal or closing the terminal ends it without asking.
 
-The proofs stop short of the screen: they cover what's chosen to be shown, and not the drawing or the wording. They take a puzzle's loops and towpaths as they were read, and don't rule out a panic or a search that never ends.
+The proofs stop short of the screen. They cover the game's plans, deliveries and verdicts, and it's only tested that the screen shows the right ones, with the right drawing and words. The proofs take a puzzle's loops and towpaths as they were read, and don't rule out a panic or a search that never ends.
 
 Only tested:
 - That you can't be stranded. The test tries every position that can be reached in each of the nine puzzles. The rules are proved to repeat with the boats' laps, so that covers plans of any length. It also tries a puzzle of each grade on each map.
 - That every graded puzzle opens within a second, and has the boats, loops and mail that its grade promises, with no name repeated. Also that you can't be stranded in it, since every boat can be reached from any landing that you can get to. slow/every_puzzle.stet tries all 29,997, and has to be run by hand. The other tests try a sample, and don't time it.
 - That the first hundred of a grade differ and use all four maps. On a sample, that the story is true, that the tiles fit the screen, and that an edit hasn't changed which puzzle a number gives.
-- Which of the fastest round's walks become waits, that it keeps every ride, and that no pacing is left where waiting would do. A plain model checks those in random towns, the nine puzzles and a sample of the graded ones, and slow/every_puzzle.stet checks them all.
+- Which of the fastest round's walks become waits, that it keeps every ride, and that no pacing is left where waiting would do. A plain model checks those in random towns, the nine puzzles and a sample of the graded ones, and slow/every_puzzle.stet checks them all. Where the mail needs some pacing, the model doesn't check which is chosen to stay.
 - Reading the posted loops, and the towpaths from a map's drawing. Every map's towpaths are compared with a count by hand.
 - Which key does what, including typing a number and answering the question about quitting. Also the playback's timer, reading the terminal's size, and where the time cursor goes.
 - That a look ahead is drawn with the same map, mail and tiles as if you'd typed each wait.
