@@ -19,3 +19,23 @@ One small bug. None was found in the rules, the targets or the fastest round's w
 - Terminals from 1 by 1 to 1100 by 1000, resizing during a playback and while suspended, and the question about quitting at each size.
 - Pasted text, bytes that aren't UTF-8, function, control and keypad keys, and Esc followed at once by another key.
 - A plan of 5,000 waits, a look 5,000 turns ahead, and all 9,999 Easy puzzles selected in one run. The next key still took about 5 ms at most.
+
+## 2027-01-08, at 52203f2
+A second review, of what the first didn't try. No new bug was found. The Backspace bug above is still there.
+
+### For the owner to decide
+- **Should Ctrl-C work inside a paste that never ends?** NOTES.md says that it always ends the program at once. After `1` `b`, send the start of a paste (`ESC [200~abc`) with no end marker. The game then ignores `1`, `q`, Esc and Ctrl-C, which was tried for 40 seconds. The end marker brings it back with the plan intact, and SIGTERM ends it. This isn't counted as a bug, since it took hand-made bytes: a terminal would have to lose the end of a paste.
+- **Should a refusal in the middle of a tile name its turn?** Type `1` `b` ← `a`. The map shows me halfway along the towpath on turn 1, and I'm told "You're already at the Abbey." That's true of turn 0, where the tile would start, as the list of tiles says.
+- **Should the colors suit a 16-color terminal?** With TERM=linux, xterm or screen, the trees are green on the same green, and a placed wait is black on bright black. A console without bright backgrounds would hide the `__`. This is from the color codes that the game sends, and wasn't seen on a real console.
+- **Should a number be pasteable?** A friend's "212", pasted at "Which number?", is ignored without a word.
+
+### What was tried
+- Which strolls stay, a gap that README.md names. In all 30,006 puzzles, a separate model tried every set of strolls, and the fastest round is the one that NOTES.md's order picks.
+- The map at every instant of the fastest round, in the nine puzzles and 1 to 500 of each grade. The carrier is always drawn, no boat is on land or off the map, and a moored boat is within three squares of its landing.
+- The playback's words and the rows of tiles at every position that can be reached, up to turn 850 in the nine and turn 40 in those graded puzzles. All fit: the longest line has 78 characters.
+- Every special key that terminfo lists for 14 kinds of terminal. None is taken for a tile. Beyond Backspace, only the Sun console's Home and End are ignored.
+- NO_COLOR, LANG=C, a dumb or unnamed terminal, one that reports no size, piped or closed input, redirected output, and wrong arguments.
+- Four signals on each of five screens, after which the terminal was always restored. Closing the terminal, starting in the background, Ctrl-Z with `bg`, `fg` or `kill`, and a terminal that stops reading during a playback.
+- About 6,000 keys in 40 runs, sent all at once and one at a time, with the same screens both ways.
+- A key at the instant of a resize. None of 200 got through to a paused game. One sent within a millisecond or so of enlarging can be dropped, but none was once the game had been redrawn.
+- Late, perfect, late and empty rounds of one puzzle, which kept its best record. With 2,000 puzzles played, or 20,000 changes to undo, the next key took under 10 ms, and the game under 13 MB.
