@@ -813,3 +813,28 @@ test "my own pacing is shown, played and judged, and outlasts watching the faste
   _ = player.press("u")
   expect player.app.desk.plan.tiles.map(key_for).join("") == "wbab"
 }
+
+const ctrl_h = "\x08"
+
+fn plan_row(screen: Str) -> Text {
+  (_, some(rest)) = screen.cut_text("\n@ Plan") else panic("there's no plan in {screen}")
+  rest.cut('\n').0.trim()
+}
+
+test "Ctrl-H takes back a tile, but not from the question or a small terminal" {
+  var player = fresh_game()
+  expect plan_row(player.press("1b1{ctrl_h}")) == "A »»» B"
+  with_ride = player.press("u")
+  expect plan_row(with_ride) == "A »»» B 1─► C"
+  expect player.press("q").contains("Quit?") and player.press(ctrl_h) == with_ride
+  _ = player.resize(79, 24)
+  _ = player.press(ctrl_h)
+  expect player.resize(80, 24) == with_ride
+}
+
+test "Ctrl-H removes a digit, and isn't an h on the list" {
+  var player = fresh_game()
+  list = player.press("")
+  expect player.press(ctrl_h) == list
+  expect open_title(player.press("h213{ctrl_h}2\r")) == "Hard 212"
+}
