@@ -838,3 +838,36 @@ test "Ctrl-H removes a digit, and isn't an h on the list" {
   expect player.press(ctrl_h) == list
   expect open_title(player.press("h213{ctrl_h}2\r")) == "Hard 212"
 }
+
+// The game's keys that terminals send in more than one way.
+table Spelling | usual: Str | other: Str {
+  backspace    | "\x7f"     | ctrl_h
+  up           | "\x1b[A"   | "\x1bOA"
+  down         | "\x1b[B"   | "\x1bOB"
+  right        | "\x1b[C"   | "\x1bOC"
+  left         | "\x1b[D"   | "\x1bOD"
+  xterm_home   | "\x1b[H"   | "\x1bOH"
+  xterm_end    | "\x1b[F"   | "\x1bOF"
+  linux_home   | "\x1b[H"   | "\x1b[1~"
+  linux_end    | "\x1b[F"   | "\x1b[4~"
+  rxvt_home    | "\x1b[H"   | "\x1b[7~"
+  rxvt_end     | "\x1b[F"   | "\x1b[8~"
+}
+
+type Cover = nothing | question | pause | question_in_pause
+
+fn player_at(showing: Showing, cover: Cover) -> Player {
+  var player = Player {}
+  _ = player.press(showing.keys)
+  if cover is :pause | :question_in_pause { _ = player.resize(79, 24) }
+  if cover is :question | :question_in_pause { _ = player.press("q") }
+  player
+}
+
+test "a key does the same on every screen, whichever bytes are sent for it" {
+  (showing, cover) = (each(Showing.all), each(Cover.all))
+  var one = player_at(showing, cover), another = player_at(showing, cover)
+  for key in Spelling.all {
+    expect one.press(key.usual) == another.press(key.other) and one.app == another.app
+  }
+}
