@@ -19,6 +19,7 @@ Should the fastest round keep a stroll that its mail depends on? The ticket has 
 13. Every graded puzzle opens within a second, and is as its grade promises in README.md.
 14. My own plan is never changed for me. If I pace up and down, that's what is shown, played and judged.
 15. Every puzzle keeps its map, boats, mail and story, however its fastest round is chosen.
+16. Backspace works the same on every screen, whether my terminal sends 0x7f or 0x08 (Ctrl-H) for it.
 
 ## Other rules
 - The round starts at landing A on turn 0, with every parcel in the bag.

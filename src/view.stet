@@ -86,6 +86,11 @@ fn is_typed(letter: Char) -> Bool {
 
 fn is_number_typed(number: Size) -> Bool { ui.is_pressed(:char(Char("0123456789"[number]))) }
 
+// Some terminals send Ctrl-H for Backspace.
+fn is_backspace_pressed() -> Bool {
+  ui.is_pressed(:backspace) or ui.is_pressed(:char('h'), mods: :ctrl)
+}
+
 fn ask_for_room() {
   ui.text("Please make the terminal at least {board_columns} by {board_rows}, or press q to quit.")
   ui.text("The game is paused.")
@@ -127,7 +132,7 @@ fn numbering(edit app: App, entry: NumberEntry) {
       if is_number_typed(digit) { app.add_digit(digit) }
     }
 
-    if ui.is_pressed(:backspace) { app.remove_digit() }
+    if is_backspace_pressed() { app.remove_digit() }
     if ui.is_pressed(:enter) { app.open_typed_number() }
     if ui.is_pressed(:escape) { app.show_menu() }
     if is_typed('q') { quit_or_ask(edit app) }
@@ -150,7 +155,7 @@ fn planning(edit app: App) {
   if ui.is_pressed(:right) { app.edit_desk(:later) }
   if ui.is_pressed(:home) { app.edit_desk(:to_start) }
   if ui.is_pressed(:end) { app.edit_desk(:to_end) }
-  if ui.is_pressed(:backspace) { app.edit_desk(:take_back) }
+  if is_backspace_pressed() { app.edit_desk(:take_back) }
   if is_typed('u') { app.edit_desk(:undo) }
   if is_typed('x') { app.edit_desk(:clear) }
   if ui.is_pressed(:enter) { app.play_round() }
