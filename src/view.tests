@@ -1,4 +1,5 @@
 // A Session runs the view with no terminal.
+import extra/tui { Color, format_runs }
 import ./catalog { PuzzleId, look_up }
 import ./grades { Number }
 import ./rules { Tile }
@@ -24,16 +25,16 @@ type Player {
   session: ui.Session = ui.Session.new((80, 24)),
 }
 
-// Returns the text on the screen after these keys are typed.
-fn Player.press(edit self, keys: Str) -> Text {
+fn Player.frame_after(edit self, keys: Str) -> Frame {
   @session.resize(@size)
   @session.send_keys(keys, uses_alt: false)
   (columns, rows) = @size
   edit app = @app
-  @session
-    .render((edit provider) => with ui.View = edit provider { show(edit app, columns, rows) })
-    .text()
+  @session.render((edit provider) => with ui.View = edit provider { show(edit app, columns, rows) })
 }
+
+// Returns the text on the screen after these keys are typed.
+fn Player.press(edit self, keys: Str) -> Text { @frame_after(keys).text() }
 
 fn Player.watch(edit self, beats: Int) -> Text {
   for _ in 0..beats {
@@ -870,4 +871,43 @@ test "a key does the same on every screen, whichever bytes are sent for it" {
   for key in Spelling.all {
     expect one.press(key.usual) == another.press(key.other) and one.app == another.app
   }
+}
+
+// The number of one of the 16 colors, of which 8 to 15 are bright.
+fn color_number(color: Color, usual: Int) -> Int {
+  if color is :usual { return usual }
+  if color is :numbered(number) and number < 16 { return number }
+  plain: [Color; 8] = [:black, :red, :green, :yellow, :blue, :magenta, :cyan, :white]
+  plain.find(color) else panic("{color} isn't one of the 16")
+}
+
+// Goes by the codes that a terminal with 16 colors is sent. Its usual colors may be white on black
+// or black on white, and it may show a bright background as a plain one.
+fn is_hidden_in_16_colors(style: Style) -> Bool {
+  codes = format_runs([run("x", style)], :ansi16).strip_prefix("\x1b[") else return false
+  sent = Style {}.after_codes(codes.cut('m').0)
+  [(7, 0), (0, 7)].any(((usual_color, usual_background)) => {
+    var mark = color_number(sent.color, usual_color)
+    var background = color_number(sent.background, usual_background)
+    if sent.reverse { swap(edit mark, edit background) }
+    mark == background or mark == background % 8
+  })
+}
+
+fn hidden_marks(frame: Frame) -> Text {
+  var marks = ""
+  for row in frame.runs() {
+    for piece in row {
+      if is_hidden_in_16_colors(piece.style) { marks.add(piece.text.trim()) }
+    }
+  }
+
+  marks
+}
+
+test "with 16 colors, trees and waits show in the plan, in its playback and behind its outcome" {
+  var player = fresh_game()
+  frame = player.frame_after("1wwb{each("", "\r", "\r\r")}")
+  expect frame.text().contains("♣") and frame.text().contains("A__A__A")
+  expect hidden_marks(frame) == ""
 }
