@@ -911,3 +911,21 @@ test "with 16 colors, trees and waits show in the plan, in its playback and behi
   expect frame.text().contains("♣") and frame.text().contains("A__A__A")
   expect hidden_marks(frame) == ""
 }
+
+test "with 16 colors, no mark is hidden on any kind of screen" {
+  var player = player_at(each(Showing.all), each(Cover.all))
+  expect hidden_marks(player.frame_after("")) == ""
+}
+
+// Between them, the nine puzzles have every map, boat color and kind of tile.
+test "with 16 colors, no mark is hidden on any turn of a round, or in its outcome or record" {
+  set_time_limit(120s)
+  var player = fresh_game()
+  _ = player.press("{each(1..=puzzles.size)}")
+  start = player.app.level.blank_plan().up_to(each(0, player.app.level.target()))
+  plan = fastest_finish(start, 99) else panic("the carrier is stranded")
+  _ = player.press(plan.tiles.map(key_for).join(""))
+  for keys in ["\x1b[H"] + List.filled(plan.end().turn, right) + ["\r", "\r", "\r\x1b"] {
+    expect hidden_marks(player.frame_after(keys)) == ""
+  }
+}
