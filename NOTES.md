@@ -20,6 +20,7 @@ Should the fastest round keep a stroll that its mail depends on? The ticket has 
 14. My own plan is never changed for me. If I pace up and down, that's what is shown, played and judged.
 15. Every puzzle keeps its map, boats, mail and story, however its fastest round is chosen.
 16. Backspace works the same on every screen, whether my terminal sends 0x7f or 0x08 (Ctrl-H) for it.
+17. With 16 colors, nothing on any screen is drawn in the color of its own background, even where a bright background is shown as its plain color.
 
 ## Other rules
 - The round starts at landing A on turn 0, with every parcel in the bag.

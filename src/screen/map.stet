@@ -13,7 +13,7 @@ fn scenery(mark: Char) -> (Char, Style) {
     '~' => ('~', water)
     '.' => ('·', Style { color: sand, background: :numbered(58) })
     '=' => ('═', Style { color: sand, background: :numbered(94) })
-    '^' => ('♣', Style { color: :numbered(34), background: grass })
+    '^' => ('♣', Style { color: :numbered(40), background: grass })
     '#' => ('⌂', Style { color: sand, background: grass })
     else => (mark, Style { color: paper, background: grass })
   }

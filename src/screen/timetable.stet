@@ -114,7 +114,7 @@ fn face(tile: Tile, width: Int) -> Run {
   margin = if width < turn_columns { "" } else { " " }
   length = width - 2 * margin.size
   (marks, style) = match tile {
-    :wait => ("_".repeat(length), Style { color: ink, background: :numbered(247) })
+    :wait => ("_".repeat(length), Style { color: ink, background: :numbered(248) })
     :walk(_) => ("»".repeat(length), Style { color: ink, background: sand })
     :board(boat) => ("{boat + 1}{"─".repeat(length - 2)}►", boat_style(boat))
   }
