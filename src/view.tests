@@ -929,3 +929,42 @@ test "with 16 colors, no mark is hidden on any turn of a round, or in its outcom
     expect hidden_marks(player.frame_after(keys)) == ""
   }
 }
+
+fn paste(text: Str) -> Text { "\x1b[200~{text}\x1b[201~" }
+
+test "a pasted number is added as if typed, and waits for Enter" {
+  var player = fresh_game()
+  screen = player.press("h{paste(" 212{each("\r", "\n", "\r\n")}")}")
+  expect screen.contains("Hard 212_") and screen.contains("Which number?")
+  expect open_title(player.press("\r")) == "Hard 212"
+
+  player = fresh_game()
+  expect open_title(player.press("e1{paste("07")}\r")) == "Easy 107"
+}
+
+test "any other paste adds nothing, and I'm told the range until the number changes" {
+  var player = fresh_game()
+  range = "The number is from 1 to 9999."
+  refused = player.press("m12{paste(each("345", "3 4", "Hard 3", "-3", "q", " ", ""))}")
+  expect refused.contains("Medium 12_") and refused.contains(range)
+  expect player.press("x{left}") == refused and not player.session.has_quit()
+  screen = player.press(paste("34"))
+  expect screen.contains("Medium 1234_") and not screen.contains(range)
+  expect player.press("{paste("5")}5").contains(range)
+  expect not player.press("\x7f").contains(range)
+}
+
+test "a paste does nothing on the list, in a plan, at the question or in a small terminal" {
+  var player = fresh_game()
+  for keys in ["", "1b", "\x1bh2q"] {
+    before = player.press(keys)
+    expect player.press(paste("1")) == before
+  }
+
+  expect player.app.asks_to_quit
+  screen = player.press("n")
+  expect screen.contains("Hard 2_")
+  _ = player.resize(79, 24)
+  _ = player.press(paste("1"))
+  expect player.resize(80, 24) == screen
+}
