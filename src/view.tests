@@ -2,6 +2,7 @@
 import extra/tui { Color, format_runs }
 import ./catalog { PuzzleId, look_up }
 import ./grades { Number }
+import ./number_entry { Digit }
 import ./rules { Tile }
 import ./samples { delivery_turns, wander }
 import ./screen/timetable
@@ -967,4 +968,56 @@ test "a paste does nothing on the list, in a plan, at the question or in a small
   _ = player.resize(79, 24)
   _ = player.press(paste("1"))
   expect player.resize(80, 24) == screen
+}
+
+fn blanks(picks: [u8]) -> Text { picks.map(pick => "{Char(" \t\r\n"[pick % 4])}").join("") }
+
+fn expect_refused(typed: Str, pasted: Str) {
+  var player = fresh_game()
+  screen = player.press("h{typed}{paste(pasted)}")
+  expect screen.contains("Hard {typed}_") and screen.contains("The number is from 1 to 9999.")
+  expect not player.session.has_quit()
+}
+
+test "pasted digits are as if typed when they all fit, and are otherwise all refused" (
+  digits: [Digit; 9],
+  before: FewPicks,
+  after: FewPicks,
+) {
+  set_time_limit(120s)
+  all_digits = digits.map(digit => "{digit}").join("")
+  for typed_size in 0..=4 {
+    for pasted_size in 0..=5 {
+      typed = all_digits[..typed_size]
+      whole = all_digits[..typed_size + pasted_size]
+      pasted = "{blanks(before)}{whole[typed_size..]}{blanks(after)}"
+      if pasted_size == 0 or whole.size > 4 {
+        expect_refused(typed, pasted)
+      } else {
+        expect screen_after("\x1bh{typed}{paste(pasted)}") == screen_after("\x1bh{whole}")
+      }
+    }
+  }
+}
+
+test "a paste is refused for any other character, unless that's a blank at one end" {
+  set_time_limit(120s)
+  others = List.filled_by(128, code => Char(u8(code))).filter(other => other is not '0'..='9')
+  for other in others + "²٣３é\u{a0}\u{2028}\u{feff}".char_list() {
+    expect_refused("", "1{other}2")
+    if other is ' ' | '\t' | '\r' | '\n' { continue }
+    expect_refused("", "{other}1")
+    expect_refused("", "1{other}")
+  }
+}
+
+test "a paste does nothing on any other screen, whatever keys it holds" {
+  (showing, cover) = (each(Showing.all), each(Cover.all))
+  if showing is :number | :no_number and cover is :nothing { return }
+  var player = player_at(showing, cover)
+  (screen, app) = (player.press(""), copy player.app)
+  for key in game_keys + ["q", ctrl_h] {
+    expect player.press(paste(key)) == screen and player.app == app
+    expect not player.session.has_quit()
+  }
 }
