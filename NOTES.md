@@ -21,6 +21,7 @@ Should the fastest round keep a stroll that its mail depends on? The ticket has 
 15. Every puzzle keeps its map, boats, mail and story, however its fastest round is chosen.
 16. Backspace works the same on every screen, whether my terminal sends 0x7f or 0x08 (Ctrl-H) for it.
 17. With 16 colors, nothing on any screen is drawn in the color of its own background, even where a bright background is shown as its plain color.
+18. A paste adds its whole number or nothing. It never opens a puzzle, places a tile or quits.
 
 ## Other rules
 - The round starts at landing A on turn 0, with every parcel in the bag.
@@ -45,9 +46,11 @@ Should the fastest round keep a stroll that its mail depends on? The ticket has 
 - Opening a graded puzzle, by any means, selects its grade's row and sets the row's number.
 - After the ninth puzzle, or a grade's 9999, `n` shows the list.
 - A typed number may begin with zeros, which count among its four digits. One that's refused stays as typed, and I'm told the range until I change it.
+- At "Which number?", a paste loses any spaces, tabs, CRs and LFs from both ends, but no other blank, such as a no-break space. If what's left is one or more of the digits 0 to 9 and nothing else, and makes at most four with those already there, they're added as if typed. Any other paste, even an empty one, adds nothing, and I'm told the range until I change the number.
+- A paste does nothing anywhere else, or while the terminal is too small, or while I'm asked whether to quit.
 - Below 80 by 24, keys do nothing, then or later, except to quit. With room again, the game goes on from exactly where it was.
 - Plans and best rounds last until the program quits. Nothing is saved.
 - If any puzzle has a tile in its plan, or a record, `q` asks first, and says how many plans and records would be lost. Otherwise it quits at once, even if a cleared plan could be undone. That holds on every screen, and in a terminal that's too small.
-- At that question, `y` or `Y` quits. Any other key, even `q` or Ctrl-Z, closes it and does nothing else. Pasted text isn't an answer.
+- At that question, `y` or `Y` quits. Any other key, even `q` or Ctrl-Z, closes it and does nothing else.
 - A half-typed number survives a pause, and the question about quitting.
 - Ctrl-C always ends the program at once.

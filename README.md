@@ -60,6 +60,8 @@ Each grade has a row on the list, with that puzzle's record and how many of the 
 | ← → | Change the number on a grade's row |
 | `e`, `m`, `h` | Type an Easy, Medium or Hard number. Backspace removes a digit, Enter opens the puzzle and Esc goes back |
 
+You can paste a number at "Which number?", with or without spaces, tabs and line breaks around it. If the paste has anything else, or would make more than four digits, it adds nothing and you're told the range. A paste does nothing anywhere else.
+
 ## What's checked
 
 Proved, for every plan in any town:

@@ -139,6 +139,14 @@ pub fn App.add_digit(edit self, digit: Digit) {
   if edit @screen is :numbering(entry) { entry.add_digit(digit) }
 }
 
+pub fn App.paste_number(edit self, text: Str) {
+  // It opens no puzzle and changes no plan.
+  claim identical(self, App { ..old self, screen: @screen })
+  claim (@screen is :numbering(_)) == ((old @screen) is :numbering(_))
+
+  if edit @screen is :numbering(entry) { entry.paste(text) }
+}
+
 pub fn App.remove_digit(edit self) {
   if edit @screen is :numbering(entry) { entry.remove_digit() }
 }

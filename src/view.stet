@@ -132,6 +132,12 @@ fn numbering(edit app: App, entry: NumberEntry) {
       if is_number_typed(digit) { app.add_digit(digit) }
     }
 
+    ui.on_event(event => {
+      :paste(text) = event else return false
+      app.paste_number(text)
+      true
+    })
+
     if is_backspace_pressed() { app.remove_digit() }
     if ui.is_pressed(:enter) { app.open_typed_number() }
     if ui.is_pressed(:escape) { app.show_menu() }
