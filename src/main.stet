@@ -4,6 +4,7 @@
 import cli
 import io
 import screen_io { ScreenIo }
+import system
 import terminal
 import extra/term_ui as ui
 import ./app { App }
@@ -18,8 +19,9 @@ const time_to_stop = 5s
 // Takes over the terminal, runs the view until it ends, and then puts the terminal back.
 fn run_on_screen(edit app: App) -> ui.Ending {
   (ending, received) = terminal.full_screen(time_to_stop, screen => with ScreenIo = screen.io() {
-    // Esc and a quick second key are two keys, since nothing here uses Alt.
-    options = ui.Options { uses_alt: false, uses_mouse: false }
+    // Esc and a quick second key are two keys, since nothing here uses Alt. A paste is never
+    // split, or a piece of it could pass for a number.
+    options = ui.Options { uses_alt: false, uses_mouse: false, max_paste_bytes: system.no_limit }
     ui.run(edit app, options, (edit draft, edit provider) => with ui.View = edit provider {
       (columns, rows) = screen.size()
       view.show(edit draft, columns, rows)

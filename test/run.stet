@@ -62,6 +62,15 @@ fn main() {
   terminal.add("n{"\x1b[D".repeat(500)}".bytes)
   wait_for(terminal, edit screen, "► h  Hard 9499")
 
+  // A paste is judged whole, even past the 16 MB at which term_ui would usually split it.
+  padding = " ".repeat(17 << 20)
+  terminal.add("m\x1b[200~3{padding}4\x1b[201~".bytes)
+  wait_for(terminal, edit screen, "The number is from 1 to 9999.")
+  terminal.add("\x1b[200~{padding}212\r\x1b[201~".bytes)
+  wait_for(terminal, edit screen, "Medium 212_")
+  terminal.add("\x08\r\x1b".bytes)
+  wait_for(terminal, edit screen, "► m  Medium 21 ")
+
   // A plan has no limit, so try a long one in the largest puzzle: cleared, restored and played.
   terminal.add("9x{"w".repeat(1000)}xu".bytes)
   wait_for(terminal, edit screen, "Turn 1000")
