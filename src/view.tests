@@ -1021,3 +1021,15 @@ test "a paste does nothing on any other screen, whatever keys it holds" {
     expect not player.session.has_quit()
   }
 }
+
+test "a walk to where I already am is refused with the turn on which it would start" {
+  (keys, walk, refusal) = each(
+    ("1b{left}", "a", "You're already at the Abbey on turn 0."),
+    ("1b1{left}", "b", "You're already at the Bakery on turn 2."),
+    ("1b{right}{right}", "b", "You're already at the Bakery on turn 4."),
+  )
+  var player = fresh_game()
+  _ = player.press(keys)
+  desk = copy player.app.desk
+  expect player.press(walk).lines()[21] == refusal and player.app.desk == desk
+}
