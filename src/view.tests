@@ -1033,3 +1033,29 @@ test "a walk to where I already am is refused with the turn on which it would st
   desk = copy player.app.desk
   expect player.press(walk).lines()[21] == refusal and player.app.desk == desk
 }
+
+test "a refusal that puts me at a landing names the tile's turn, and the map has me there then" (
+  puzzle: u8,
+  picks: [u8; 3],
+) {
+  set_time_limit(120s)
+  var player = player_with_plan(puzzle, picks)
+  plan = copy player.app.desk.plan
+  keys = player.app.level.chart.landings.keys().map(to => key_for(:walk(to)))
+    + List.filled_by(plan.town.boats.size, boat => key_for(:board(boat)))
+  var start = 0, map_at_start = ""
+  for cursor in 0..=plan.end().turn + 1 {
+    screen = player.press(if cursor == 0 { "\x1b[H" } else { right })
+    if cursor > plan.end().turn or plan.stops.any(stop => stop.turn == cursor) {
+      (start, map_at_start) = (cursor, map_and_sidebar(screen))
+    }
+
+    app = copy player.app
+    for key in keys {
+      _ = player.press(key)
+      notice = replace(edit player.app, app).notice else continue
+      (_, some(place)) = notice.cut_text(" at the ") else continue
+      expect notice.ends_with(" on turn {start}.") and map_at_start.contains("{place[..1]}@")
+    }
+  }
+}
