@@ -32,6 +32,7 @@ Should the fastest round keep a stroll that its mail depends on? The ticket has 
 - Boarding a boat that stays moored for the next turn is the same as waiting.
 - No tile can be placed after the last delivery.
 - Past the end of an unfinished plan, a tile starts on the cursor's turn, after the waits that lead there. One undo removes them all, and Backspace one at a time. A refused tile adds nothing, and its reason is true of the cursor's turn.
+- A refusal to board a boat that isn't there, or to walk to where I already am, names the turn on which the tile would start, as in "You're already at the Abbey on turn 0."
 - If waiting alone would finish the round by the cursor's turn, a wait adds just the waits that finish it, and walking and boarding are refused.
 - Only the tiles that were placed are played and judged.
 - The playback names each reply that goes into the bag. One that's delivered where it's collected is named once, as delivered.

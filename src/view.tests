@@ -89,7 +89,7 @@ test "any plan that the rules allow can be typed" (puzzle: u8, picks: [u8; 20]) 
 
 test "a tile that's refused says why, until the next key" {
   expect screen_after("c").contains("No towpath runs straight from the Abbey to the Chapel.")
-  expect screen_after("a").contains("You're already at the Abbey.")
+  expect screen_after("a").contains("You're already at the Abbey on turn 0.")
   expect screen_after("b2").contains("Otter isn't at the Bakery with you on turn 2.")
   expect screen_after("b1  ").contains("Everything is delivered.")
   expect screen_after("c\x1b[D") == screen_after("")

@@ -28,7 +28,7 @@ pub fn refusal(level: Level, here: Stop, tile: Tile, why: Refusal) -> Text {
 
   landing = level.chart.name(here.landing)
   match tile {
-    :walk(to) if to == here.landing => "You're already at the {landing}."
+    :walk(to) if to == here.landing => "You're already at the {landing} on turn {here.turn}."
     :walk(to) => "No towpath runs straight from the {landing} to the {level.chart.name(to)}."
     :board(boat) =>
       "{level.best.town.boats[boat].name} isn't at the {landing} with you on turn {here.turn}."
