@@ -54,4 +54,4 @@ Should the fastest round keep a stroll that its mail depends on? The ticket has 
 - If any puzzle has a tile in its plan, or a record, `q` asks first, and says how many plans and records would be lost. Otherwise it quits at once, even if a cleared plan could be undone. That holds on every screen, and in a terminal that's too small.
 - At that question, `y` or `Y` quits. Any other key, even `q` or Ctrl-Z, closes it and does nothing else.
 - A half-typed number survives a pause, and the question about quitting.
-- Ctrl-C always ends the program at once.
+- Ctrl-C ends the program at once, without asking, except inside a paste, where it can't be told from pasted text. If a paste's end never arrives, no key works, and it takes a signal or closing the terminal to end the program.

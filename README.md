@@ -29,6 +29,8 @@ Press Enter to open the first puzzle. Then `b`, `1` and `w` make the plan above,
 | Esc, `?` | The list of puzzles, the rules |
 | `q` | Quit. Nothing is saved, so it asks first if you have a plan or a record: `y` quits, and any other key goes back. Ctrl-C doesn't ask |
 
+Ctrl-C doesn't work inside a paste, where the game can't tell it from pasted text. If your terminal starts a paste and never ends it, no key works, so close the terminal or use `kill`.
+
 With the cursor past the end of an unfinished plan, the map, the mailbag and the tiles on offer show how things would be if you waited. Those waits are dotted in the plan's row, as in `A..A`. Until you place a tile, they earn no check marks, and Enter doesn't play them.
 
 The timetable has the target turn in brackets. In the plan's row, letters are landings, `»»` is a walk, `__` a wait and `1►` a ride on boat 1. A playback's top row says whether it's your round or the fastest.
@@ -92,7 +94,7 @@ Proved, for each action that the game has:
 
 Proved, for every key and beat of the timer:
 - No plan, cursor, undo, playback or record changes while the terminal is under 80 by 24, or while you're asked whether to quit.
-- If any puzzle has a tile or a record, the game asks before it quits. But Ctrl-C, a signal or closing the terminal ends it without asking.
+- If any puzzle has a tile or a record, the game asks before it quits. But Ctrl-C outside a paste, a signal or closing the terminal ends it without asking.
 
 The proofs stop short of the screen. They cover the game's plans, deliveries and verdicts, and it's only tested that the screen shows the right ones, with the right drawing and words. The proofs take a puzzle's loops and towpaths as they were read, and don't rule out a panic or a search that never ends.
 

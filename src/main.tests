@@ -35,6 +35,19 @@ test "Ctrl-C isn't a success" {
   expect main() == 130
 }
 
+test "Ctrl-C is just text until a paste ends, but a signal still stops the program" {
+  run_as_written()
+  has_end = each(true, false)
+  Stdin.after(1s, "h\x1b[200~21")
+  Stdin.after(2s, "\x03")
+  Stdin.after(3s, if has_end { "\x1b[201~" } else { "q" })
+  Stdin.after(4s, "\x03")
+  Signals.after(1m, :term)
+  expect main() == 130 and Terminal.mode is :normal
+  expect Stdout.out.contains("9999") == has_end
+  expect (Signals.exit_signal == :term) == not has_end
+}
+
 test "at the question, y quits and Ctrl-C still interrupts" {
   run_as_written()
   (answer, exit_code) = each(("y", 0), ("\x03", 130))
