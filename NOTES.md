@@ -1,7 +1,7 @@
 # Notes
 
 ## Open questions
-Should the fastest round keep a stroll that its mail depends on? The ticket has every stroll become waits, but then 6,563 of the 30,006 puzzles would show a round that leaves mail in the bag. In Round Robin, the walk from F to C and back makes two deliveries. Rules 2, 4 and 9 outrank the ticket, so for now such a stroll stays, and the rest become waits.
+None.
 
 ## Rules that must always hold
 1. I can board a boat only when it's at my landing on that turn, and walk only where there's a towpath.
@@ -40,8 +40,9 @@ Should the fastest round keep a stroll that its mail depends on? The ticket has 
 - A round is recorded when its outcome is shown, so leaving the playback with Esc earns no record. Nor does watching the fastest round.
 - A playback says throughout whether it's my round or the fastest. That goes by which I asked for, even if their tiles are the same.
 - A stroll is leaving a landing on foot and walking back to it, with no boat boarded in between. The fastest round waits at that landing instead, once for each turn, and its other tiles stay on their turns.
+- A stroll that the mail depends on stays in the fastest round, even where some other round has none.
 - Strolls are taken from the start of the round: the one that starts first, and of those the longest. One is passed over only if waiting would leave mail undelivered, whichever later strolls became waits too. Shorter strolls inside it, and those that overlap it, are then taken in the same way.
-- A grade's numbers take the four maps in turn.
+- A grade's numbers take the four maps in turn. Past number 100, a puzzle may repeat an earlier one.
 - A boat's speed is the squares of water between two calls, over the turns that it takes. The fastest in the nine puzzles does 8 a turn, and none in a graded puzzle does more.
 - A graded puzzle never has more than five tiles on offer at once, so that they all fit beside the map.
 - Opening a graded puzzle, by any means, selects its grade's row and sets the row's number.
