@@ -91,6 +91,7 @@ Proved, for each action that the game has:
 - Playing your round plays your own plan, and showing the fastest plays one that meets the target. After either, the outcome is about your own plan as it now stands.
 - The playback skips no instant of the plan, never gets stuck at a delivery, and doesn't end by itself before the plan does.
 - The reason for refusing a tile is dropped when you leave the plan.
+- Pasting a number adds all of its digits, in order, just when it has one or more, they fit within four, and it has nothing else but spaces, tabs and line breaks at its ends. Otherwise it adds nothing. Either way, it opens no puzzle and changes no plan.
 
 Proved, for every key and beat of the timer:
 - No plan, cursor, undo, playback or record changes while the terminal is under 80 by 24, or while you're asked whether to quit.
@@ -105,6 +106,10 @@ Only tested:
 - Which of the fastest round's walks become waits, that it keeps every ride, and that no pacing is left where waiting would do. A plain model checks those in random towns, the nine puzzles and a sample of the graded ones, and slow/every_puzzle.stet checks them all. Where the mail needs some pacing, the model doesn't check which is chosen to stay.
 - Reading the posted loops, and the towpaths from a map's drawing. Every map's towpaths are compared with a count by hand.
 - Which key does what, including typing a number and answering the question about quitting. Also the playback's timer, reading the terminal's size, and where the time cursor goes.
+- That Backspace, the arrows, Home and End each do the same on every kind of screen, in each of the ways that common terminals send them. For Backspace, that's 0x7f and 0x08.
+- That a paste reaches the number in one piece, that you're told the range if it's refused, and that it never quits or does anything on another screen.
+- That with 16 colors, no mark has the color of its background, even where bright backgrounds are shown as plain ones. The tests read the color codes for every kind of screen, and for each turn of two rounds in each of the nine puzzles.
+- That a refusal that puts you at a landing names a turn on which the map has you there.
 - That a look ahead is drawn with the same map, mail and tiles as if you'd typed each wait.
 - All that's drawn or worded, including the names in a delivery, the replies that it tells of, the place of each check mark, the target's brackets, the verdict's headline, the row that a record is listed on and the count of perfect rounds.
 
