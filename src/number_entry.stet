@@ -22,7 +22,7 @@ pub fn NumberEntry.add_digit(edit self, digit: Digit) {
 }
 
 pub fn NumberEntry.paste(edit self, text: Str) {
-  claim @was_refused == not is_short_number(text.trim_chars(blanks), 4 - old @digits.size)
+  claim @was_refused == not is_short_number(text, 4 - old @digits.size)
 
   // It adds every digit that was pasted, or else nothing.
   claim if @was_refused {
@@ -39,7 +39,8 @@ pub fn NumberEntry.paste(edit self, text: Str) {
 }
 
 spec fn is_short_number(text: Str, room: Int) -> Bool {
-  1 <= text.size <= room and every byte in text.bytes { byte is '0'..='9' }
+  number = text.trim_chars(ascii_set(" \t\r\n"))
+  1 <= number.size <= room and every byte in number.bytes { byte is '0'..='9' }
 }
 
 pub fn NumberEntry.remove_digit(edit self) {
