@@ -34,6 +34,9 @@ pub fn NumberEntry.paste(edit self, text: Str) {
   pasted = text.trim_chars(blanks)
   fits = 1 <= pasted.size <= most_digits - @digits.size
   if not fits or not pasted.bytes.all(byte => byte.is_digit()) { return @refuse() }
+
+  // No digit was trimmed away.
+  prove text.bytes.filter(byte => byte is '0'..='9') == pasted.bytes
   @digits.add(pasted)
   @was_refused = false
 }
