@@ -1,3 +1,4 @@
+import ./catalog { Position }
 import ./puzzles { puzzles }
 import /test/promises { top_speed }
 
@@ -12,10 +13,10 @@ test "the fastest boat in the nine puzzles does 8 squares a turn" {
 
 test "a loop takes 4 to 10 turns, calls at two landings or more, and is no faster" (
   seed: u64,
-  puzzle: u8,
+  puzzle: Position,
 ) {
   var rng = random.new(seed)
-  chart = Chart(puzzles[Int(puzzle) % puzzles.size].drawing)
+  chart = Chart(puzzles[puzzle].drawing)
   for boat in draft_boats(edit rng, chart, 4) {
     expect 4 <= boat.circuit.size <= 10 and top_speed(chart, boat) <= 8.0
     expect chart.landings.count((landing, _) => boat.circuit.has(landing)) >= 2

@@ -1,3 +1,4 @@
+import ./catalog { Position }
 import ./chart { chart_columns, chart_rows }
 import ./samples { wander }
 import ./puzzles { puzzles }
@@ -50,7 +51,7 @@ test "a canal joins each boat's calls" {
 }
 
 // Boats come round again and towpaths run both ways, so any move can be undone, given time.
-test "the carrier is never stranded" (level: u8, picks: [u8; 12]) {
-  plan = wander(Level(puzzles[Int(level) % puzzles.size]).blank_plan(), picks)
+test "the carrier is never stranded" (puzzle: Position, picks: [u8; 12]) {
+  plan = wander(Level(puzzles[puzzle]).blank_plan(), picks)
   expect fastest_finish(plan, plan.end().turn + 60) is not none
 }

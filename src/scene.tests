@@ -1,3 +1,4 @@
+import ./catalog { Position }
 import ./level { Level }
 import ./puzzles { puzzles }
 import ./samples { wander }
@@ -17,11 +18,11 @@ test "the carrier walks to the Bakery, and rides Heron to the Chapel" {
 }
 
 test "boats keep to their loops and to the water, whatever the plan" (
-  puzzle: u8,
+  puzzle: Position,
   picks: [u8; 12],
   tick: u8,
 ) {
-  level = Level(puzzles[Int(puzzle) % puzzles.size])
+  level = Level(puzzles[puzzle])
   hulls = Scene(level.chart, wander(level.blank_plan(), picks), tick).hulls
   expect hulls == Scene(level.chart, level.best, tick).hulls
   expect hulls.all(hull => level.chart.ground(hull.square) is :water)
@@ -44,10 +45,10 @@ test "a boat is shown beside a landing just when its loop has it there" {
 }
 
 test "the carrier is drawn where the plan has them, at every instant" (
-  puzzle: u8,
+  puzzle: Position,
   picks: [u8; 30],
 ) {
-  level = Level(puzzles[Int(puzzle) % puzzles.size])
+  level = Level(puzzles[puzzle])
   plan = wander(level.blank_plan(), picks)
   for at, tile in plan.tiles {
     (from, to) = (plan.stops[at], plan.stops[at + 1])

@@ -1,6 +1,6 @@
 // A Session runs the view with no terminal.
 import extra/tui { Color, format_runs }
-import ./catalog { PuzzleId, look_up }
+import ./catalog { Position, look_up }
 import ./grades { Number }
 import ./number_entry { Digit }
 import ./rules { Tile }
@@ -79,9 +79,9 @@ fn key_for(tile: Tile) -> Text {
 }
 
 // A tile with no key, or with a command's key, could strand a player whom the rules wouldn't.
-test "any plan that the rules allow can be typed" (puzzle: u8, picks: [u8; 20]) {
+test "any plan that the rules allow can be typed" (puzzle: Position, picks: [u8; 20]) {
   var player = Player {}
-  player.app.open(:handmade(Int(puzzle) % puzzles.size))
+  player.app.open(:handmade(puzzle))
   plan = wander(player.app.level.blank_plan(), picks)
   _ = player.press(plan.tiles.map(key_for).join(""))
   expect player.app.desk.plan.tiles == plan.tiles
@@ -241,9 +241,9 @@ test "a small terminal asks for more room" (columns: u8, rows: u8) {
   _ = player.press("b1w\r\r")
 }
 
-test "no keys finish a round ahead of its target" (puzzle: u8, picks: [u8; 30]) {
+test "no keys finish a round ahead of its target" (puzzle: Position, picks: [u8; 30]) {
   var player = Player {}
-  player.app.open(:handmade(Int(puzzle) % puzzles.size))
+  player.app.open(:handmade(puzzle))
   _ = player.press("")
   for pick in picks {
     events = player.session.active_events().filter(event => event is not :key(:char('q' | 'Q'), _))
@@ -331,9 +331,9 @@ test "only the tiles that were placed are played and judged" {
   expect player.app.record(:handmade(0)) is :unfinished
 }
 
-fn player_with_plan(puzzle: u8, picks: [u8]) -> Player {
+fn player_with_plan(puzzle: Position, picks: [u8]) -> Player {
   var player = Player {}
-  player.app.open(:handmade(Int(puzzle) % puzzles.size))
+  player.app.open(:handmade(puzzle))
   _ = player.press(wander(player.app.level.blank_plan(), picks).tiles.map(key_for).join(""))
   player
 }
@@ -344,7 +344,7 @@ type FewPicks = List<u8> where it.size <= 12
 type TurnsAhead = Int where 1 <= it <= 20
 
 test "looking ahead shows and places just what typing each wait would" (
-  puzzle: u8,
+  puzzle: Position,
   picks: FewPicks,
   turns: TurnsAhead,
   choice: u8,
@@ -1035,7 +1035,7 @@ test "a walk to where I already am is refused with the turn on which it would st
 }
 
 test "a refusal that puts me at a landing names the tile's turn, and the map has me there then" (
-  puzzle: u8,
+  puzzle: Position,
   picks: [u8; 3],
 ) {
   set_time_limit(120s)

@@ -1,3 +1,4 @@
+import ./catalog { Position }
 import ./puzzles { puzzles }
 import ./samples { delivery_turns, plan_of, wander }
 
@@ -47,10 +48,10 @@ test "whatever is handed over together, one row names it and its replies, and no
 }
 
 test "the commentary names mail just when it reaches its boat, or goes into the bag" (
-  puzzle: u8,
+  puzzle: Position,
   picks: [u8; 40],
 ) {
-  level = Level(puzzles[Int(puzzle) % puzzles.size])
+  level = Level(puzzles[puzzle])
   plan = wander(level.blank_plan(), picks)
   deliveries = delivery_turns(plan)
   for at, stop in plan.stops {

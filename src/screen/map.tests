@@ -1,13 +1,14 @@
+import /src/catalog { Position }
 import /src/level { Level }
 import /src/puzzles { puzzles }
 import /src/samples { wander }
 import /src/scene { ticks_per_turn }
 
 test "the @ follows a boat's number only aboard it, and a landing's letter only there" (
-  puzzle: u8,
+  puzzle: Position,
   picks: [u8; 12],
 ) {
-  level = Level(puzzles[Int(puzzle) % puzzles.size])
+  level = Level(puzzles[puzzle])
   plan = wander(level.blank_plan(), picks)
 
   // Half turns are enough to catch the carrier partway through the shortest tile.
@@ -24,10 +25,10 @@ test "the @ follows a boat's number only aboard it, and a landing's letter only 
 }
 
 test "each boat is drawn once, with the landing that its loop gives, or else under way" (
-  puzzle: u8,
+  puzzle: Position,
   turn: u16,
 ) {
-  level = Level(puzzles[Int(puzzle) % puzzles.size])
+  level = Level(puzzles[puzzle])
   drawn =
     draw(level.chart, Scene(level.chart, level.blank_plan(), Int(turn) * ticks_per_turn)).text()
   for at, boat in level.best.town.boats {

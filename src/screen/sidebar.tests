@@ -1,3 +1,4 @@
+import /src/catalog { Position }
 import /src/level { Level }
 import /src/puzzles { puzzles }
 import /src/samples { island_town, wander }
@@ -24,10 +25,10 @@ test "the rack says where each tile goes, and how long it takes" {
 }
 
 test "each tile of a plan was offered with its key, and the place and time that it led to" (
-  puzzle: u8,
+  puzzle: Position,
   picks: [u8; 30],
 ) {
-  level = Level(puzzles[Int(puzzle) % puzzles.size])
+  level = Level(puzzles[puzzle])
   plan = wander(level.blank_plan(), picks)
   for at, tile in plan.tiles {
     (from, to) = (plan.stops[at], plan.stops[at + 1])

@@ -1,4 +1,5 @@
 import extra/term_ui as ui
+import /src/catalog { Position }
 import /src/level { Level }
 import /src/puzzles { puzzles }
 import /src/samples { delivery_turns, island_town, plan_of, wander }
@@ -50,11 +51,11 @@ test "waits that aren't placed are dotted, and their deliveries aren't checked o
 }
 
 test "each boat's row is its loop, with a check mark just where it gets mail" (
-  puzzle: u8,
+  puzzle: Position,
   picks: [u8; 40],
   cursor: u8,
 ) {
-  level = Level(puzzles[Int(puzzle) % puzzles.size])
+  level = Level(puzzles[puzzle])
   plan = wander(level.blank_plan(), picks)
   deliveries = delivery_turns(plan)
   now = Int(cursor) % (plan.end().turn + 10)
@@ -98,11 +99,11 @@ fn unscrolled_row(plan: Plan, cursor: Turn) -> Text {
 }
 
 test "the plan's row has every stop and tile in view, under its own turn" (
-  puzzle: u8,
+  puzzle: Position,
   picks: [u8; 40],
   cursor: u8,
 ) {
-  level = Level(puzzles[Int(puzzle) % puzzles.size])
+  level = Level(puzzles[puzzle])
   plan = wander(level.blank_plan(), picks)
   now = Int(cursor) % (plan.end().turn + 10)
   first = max(now - 14, 0)
