@@ -14,14 +14,9 @@ const down = "\x1b[B"
 const left = "\x1b[D"
 const right = "\x1b[C"
 
-fn app_at_first_puzzle() -> App {
-  var app = App.new()
-  app.open(:handmade(0))
-  app
-}
-
+// A new game, at the list of puzzles.
 type Player {
-  app: App = app_at_first_puzzle(),
+  app: App = App.new(),
   size: (Int, Int) = (80, 24),
   session: ui.Session = ui.Session.new((80, 24)),
 }
@@ -57,17 +52,17 @@ fn screen_after(keys: Str) -> Text {
 }
 
 test "the map shows where everyone will be at the time cursor" {
-  expect screen_after("\x1b[D").contains("A@········2·········B")
-  expect not screen_after("\x1b[C").contains("1B")
-  expect screen_after("\x1b[C\x1b[C").contains("~1B~")
+  expect screen_after("1\x1b[D").contains("A@········2·········B")
+  expect not screen_after("1\x1b[C").contains("1B")
+  expect screen_after("1\x1b[C\x1b[C").contains("~1B~")
 }
 
 test "halfway to the Bakery, the carrier doesn't seem to be aboard boat 2" {
-  expect screen_after("b\x1b[D").lines()[3].contains("A ·········@········B")
+  expect screen_after("1b\x1b[D").lines()[3].contains("A ·········@········B")
 }
 
 test "letters walk, digits board and space waits" {
-  expect screen_after(each("b1 ", "B1w")).contains("A »»» B 1─► C__C")
+  expect screen_after(each("1b1 ", "1B1w")).contains("A »»» B 1─► C__C")
 }
 
 fn key_for(tile: Tile) -> Text {
@@ -88,34 +83,34 @@ test "any plan that the rules allow can be typed" (puzzle: Position, picks: [u8;
 }
 
 test "a tile that's refused says why, until the next key" {
-  expect screen_after("c").contains("No towpath runs straight from the Abbey to the Chapel.")
-  expect screen_after("a").contains("You're already at the Abbey on turn 0.")
-  expect screen_after("b2").contains("Otter isn't at the Bakery with you on turn 2.")
-  expect screen_after("b1  ").contains("Everything is delivered.")
-  expect screen_after("c\x1b[D") == screen_after("")
+  expect screen_after("1c").contains("No towpath runs straight from the Abbey to the Chapel.")
+  expect screen_after("1a").contains("You're already at the Abbey on turn 0.")
+  expect screen_after("1b2").contains("Otter isn't at the Bakery with you on turn 2.")
+  expect screen_after("1b1  ").contains("Everything is delivered.")
+  expect screen_after("1c\x1b[D") == screen_after("1")
 }
 
 test "a refusal doesn't hide the warning about replacing tiles after the menu or the help" {
-  inside_the_plan = "b1\x1b[H"
+  inside_the_plan = "1b1\x1b[H"
   away_and_back = each("\x1b\r", "??")
   expect screen_after("{inside_the_plan}c{away_and_back}").lines()[21]
     == "A tile placed now replaces the plan from turn 0 on."
 }
 
 test "tiles can be taken back, cleared and restored" {
-  expect screen_after("b1\x7f") == screen_after("b")
-  expect screen_after("b1x") == screen_after("")
-  expect screen_after("b1xu") == screen_after("b1")
+  expect screen_after("1b1\x7f") == screen_after("1b")
+  expect screen_after("1b1x") == screen_after("1")
+  expect screen_after("1b1xu") == screen_after("1b1")
 }
 
 test "Home and End go to the ends of the plan" {
-  expect screen_after("b1\x1b[H ") == screen_after(" ")
-  expect screen_after("b1\x1b[H\x1b[F") == screen_after("b1")
+  expect screen_after("1b1\x1b[H ") == screen_after("1 ")
+  expect screen_after("1b1\x1b[H\x1b[F") == screen_after("1b1")
 }
 
 test "the round plays out as it was planned" {
   var player = Player {}
-  expect player.press("b1w\r").contains("You take the towpath to the Bakery.")
+  expect player.press("1b1w\r").contains("You take the towpath to the Bakery.")
   expect player.watch(16).contains("Seeds delivered to Heron.")
   expect player.watch(24).contains("~1@")
   expect player.watch(8).contains("You wait at the Chapel.")
@@ -126,7 +121,7 @@ test "the round plays out as it was planned" {
 test "every frame of a round that isn't the fastest shows the player's own plan" {
   set_time_limit(120s)
   var player = Player {}
-  var screen = player.press(each("b1d\r", "\x1b3b32ww\r"))
+  var screen = player.press(each("1b1d\r", "3b32ww\r"))
   (level, plan) = (copy player.app.level, copy player.app.desk.plan)
   deliveries = delivery_turns(plan)
   expect plan.tiles != level.best.tiles and player.app.screen is :playing(_)
@@ -151,22 +146,22 @@ test "every frame of a round that isn't the fastest shows the player's own plan"
 
 test "the playback tells of the replies to several deliveries at one stop" {
   var player = Player {}
-  _ = player.press("\x1b9ww1ww4ww")
+  _ = player.press("9ww1ww4ww")
   plan = player.app.desk.plan
   expect words.commentary(player.app.level, plan, plan.tiles.size)
     == "Delivered: Ring, Cake. Collected: Proposal, Top slice."
 }
 
 test "the player's own plan stays in view behind the outcome" {
-  expect screen_after("\x1b9ww\r\r").lines().any(row => row.trim_end() == "@ Plan      A__A__A")
+  expect screen_after("9ww\r\r").lines().any(row => row.trim_end() == "@ Plan      A__A__A")
 }
 
 test "keys don't change the plan while it plays" {
-  expect screen_after("b\r1wxu\x7f\x1b") == screen_after("b")
+  expect screen_after("1b\r1wxu\x7f\x1b") == screen_after("1b")
 }
 
 test "a slow round is compared with the earliest finish" {
-  screen = screen_after("b1d\r\r")
+  screen = screen_after("1b1d\r\r")
   expect screen.contains("2 turns over the target")
   expect screen.contains("Your round         {"━".repeat(30)} turn 7")
   expect screen.contains("Earliest possible  {"━".repeat(22)} turn 5")
@@ -174,32 +169,32 @@ test "a slow round is compared with the earliest finish" {
 }
 
 test "an unfinished round gets no finishing time" {
-  screen = screen_after(each("\r\r", "b\r\r"))
+  screen = screen_after(each("1\r\r", "1b\r\r"))
   expect screen.contains("Mail still to deliver") and not screen.contains("Your round")
 }
 
 test "watching the fastest round leaves the player's own alone" {
   var player = Player {}
-  before = player.press("w\r\r")
+  before = player.press("1w\r\r")
   expect player.press("s").contains("A »»» B 1─► C__C")
   expect player.watch(80) == before
-  expect player.press("\r") == screen_after("w")
+  expect player.press("\r") == screen_after("1w")
 }
 
 test "each puzzle keeps its plan while another is open" {
-  expect screen_after("b1\x1b\x1b[B\r").contains("By Return")
-  expect screen_after("b1\x1b2ww\x1b1") == screen_after("b1")
+  expect screen_after("1b1\x1b\x1b[B\r").contains("By Return")
+  expect screen_after("1b1\x1b2ww\x1b1") == screen_after("1b1")
 }
 
 test "the menu remembers the best round, and gives no credit for watching the fastest" {
-  expect screen_after("b1d\r\rs\r\r\x1b").contains("✓ 2 turns over the target")
-  expect screen_after("b1w\r\r\r\x7fd\r\r\r\x1b").contains("★ A perfect round")
-  expect screen_after("\r\rs\r\r\x1b") == screen_after("\x1b")
+  expect screen_after("1b1d\r\rs\r\r\x1b").contains("✓ 2 turns over the target")
+  expect screen_after("1b1w\r\r\r\x7fd\r\r\r\x1b").contains("★ A perfect round")
+  expect screen_after("1\r\rs\r\r\x1b") == screen_after("")
 }
 
 test "each record is listed beside its own puzzle, and outlasts an unfinished round" {
   perfect_then_unfinished = "\x1b2b1w2\r\r\rx\r\r\r"
-  menu_text = screen_after("b1d\r\r\r{perfect_then_unfinished}\x1b\x1b[B")
+  menu_text = screen_after("1b1d\r\r\r{perfect_then_unfinished}\x1b\x1b[B")
   expect menu_text.lines().filter(row => row.contains("deliveries"))[..3].map(row => row.trim())
     == [
       "1  First Post     2 boats, 2 deliveries    ✓ 2 turns over the target",
@@ -209,18 +204,18 @@ test "each record is listed beside its own puzzle, and outlasts an unfinished ro
 }
 
 test "n opens the next puzzle, or the menu after the last" {
-  expect screen_after("b1w\r\rn") == screen_after("\x1b2")
-  expect screen_after("\x1b9\r\rn") == screen_after("\x1b{up.repeat(4)}")
+  expect screen_after("1b1w\r\rn") == screen_after("2")
+  expect screen_after("9\r\rn") == screen_after("{up.repeat(4)}")
 }
 
 test "help goes back to where it was opened" {
-  expect screen_after("b?").contains("How to play")
-  expect screen_after("b?1\x1b") == screen_after("b")
-  expect screen_after("\x1b??") == screen_after("\x1b")
+  expect screen_after("1b?").contains("How to play")
+  expect screen_after("1b?1\x1b") == screen_after("1b")
+  expect screen_after("??") == screen_after("")
 }
 
 test "the help tells of the target, looking ahead, grades, pausing and quitting, above its keys" {
-  rows = screen_after("?").lines()
+  rows = screen_after("1?").lines()
   expect rows[3].ends_with("brackets on the timetable, as in [5].")
   expect rows[17].ends_with("you see how things would be if you waited (..), and")
   expect rows[19].ends_with("puzzles numbered 1 to 9999.")
@@ -232,6 +227,7 @@ test "the help tells of the target, looking ahead, grades, pausing and quitting,
 
 test "a small terminal asks for more room" (columns: u8, rows: u8) {
   var player = Player { size: (Int(columns), Int(rows)) }
+  player.app.open(:handmade(0))
   screen = player.press("")
   expect screen.contains("Mailbag") == (columns >= 80 and rows >= 24)
   if columns >= 40 and rows >= 2 {
@@ -256,14 +252,14 @@ test "no keys finish a round ahead of its target" (puzzle: Position, picks: [u8;
 }
 
 test "tiles are offered only while planning, with a warning if they'd replace others" {
-  expect screen_after("b1\x1b[D").contains("replaces the plan from turn 2 on")
-  expect screen_after("b1\x1b[D").contains("board for Chapel")
-  expect not screen_after("b1\r").contains("From the")
+  expect screen_after("1b1\x1b[D").contains("replaces the plan from turn 2 on")
+  expect screen_after("1b1\x1b[D").contains("board for Chapel")
+  expect not screen_after("1b1\r").contains("From the")
 }
 
 test "looking ahead to Heron delivers the Flour, and offers a ride" {
   var player = Player {}
-  screen = player.press("\x1b3{right}")
+  screen = player.press("3{right}")
   for shown in [
     "1 of 4 delivered",
     "✓ Flour",
@@ -279,39 +275,39 @@ test "looking ahead to Heron delivers the Flour, and offers a ride" {
 }
 
 test "a boat that I've looked ahead to can be boarded, and one undo removes the waits too" {
-  boarded = "\x1b9{right}{right}1"
+  boarded = "9{right}{right}1"
   expect screen_after(boarded).contains("From the Gaol, turn 4")
-  expect screen_after(boarded) == screen_after("\x1b9ww1")
-  expect screen_after("{boarded}u") == screen_after("\x1b9")
-  expect screen_after("{boarded}u{right}{right}1\x7f") == screen_after("\x1b9ww")
+  expect screen_after(boarded) == screen_after("9ww1")
+  expect screen_after("{boarded}u") == screen_after("9")
+  expect screen_after("{boarded}u{right}{right}1\x7f") == screen_after("9ww")
 }
 
 test "a tile that's refused after a look ahead adds no waits" {
   var player = Player {}
-  screen = player.press("\x1b3{right}{right}1")
+  screen = player.press("3{right}{right}1")
   expect screen.contains("Heron isn't at the Abbey with you on turn 2.")
   expect player.app.desk.plan.tiles.is_empty() and player.app.desk.cursor == 2
-  expect player.press("w") == screen_after("\x1b3www")
+  expect player.press("w") == screen_after("3www")
 }
 
 test "if waiting would finish the round, just those waits can be placed" {
   var player = Player {}
   turns = each(1, 3)
-  expect player.press("b1{right.repeat(turns)}{each("d", "2")}").lines()[21]
+  expect player.press("1b1{right.repeat(turns)}{each("d", "2")}").lines()[21]
     == "No need to walk or board: waiting would finish the round on turn 5."
   expect player.app.desk.plan.end().turn == 4 and player.app.desk.cursor == 4 + turns
-  expect player.press(each("w", " ")) == screen_after("b1w") and player.app.desk.cursor == 5
+  expect player.press(each("w", " ")) == screen_after("1b1w") and player.app.desk.cursor == 5
   expect player.press("\r\r").contains("A perfect round")
 }
 
 test "a look ahead says that it's only if I wait, even beside a refusal" {
-  expect screen_after("\x1b3{right}{each("", "2")}").contains("Only if you wait until turn 1")
-  expect screen_after("\x1b3{right}").lines()[21]
+  expect screen_after("3{right}{each("", "2")}").contains("Only if you wait until turn 1")
+  expect screen_after("3{right}").lines()[21]
     == "A tile placed now starts on turn 1, and adds the waits (..) before it."
 }
 
 test "a look ahead says on which turn waiting would finish the round" {
-  screen = screen_after("b1{right}{right}{right}")
+  screen = screen_after("1b1{right}{right}{right}")
   expect screen.contains("Turn 7") and screen.contains("Only if you wait until turn 5")
   expect screen.lines()[18] == "@ Plan      A »»» B 1─► C..C"
   expect screen.lines()[21]
@@ -319,13 +315,13 @@ test "a look ahead says on which turn waiting would finish the round" {
 }
 
 test "no waits are supposed inside a plan, after a finished one or once it's played" {
-  screen = screen_after(each("b1", "b1{left}", "b1w{right}", "b1{right}\r", "b1{right}\r\r"))
+  screen = screen_after(each("1b1", "1b1{left}", "1b1w{right}", "1b1{right}\r", "1b1{right}\r\r"))
   expect not screen.contains("if you wait") and not screen.contains("..")
 }
 
 test "only the tiles that were placed are played and judged" {
   var player = Player {}
-  _ = player.press("b1{right}\r")
+  _ = player.press("1b1{right}\r")
   screen = player.watch(49)
   expect screen.contains("Mail still to deliver") and screen.contains("Turn 4")
   expect player.app.record(:handmade(0)) is :unfinished
@@ -381,7 +377,7 @@ test "looking ahead shows and places just what typing each wait would" (
 
 test "keys do nothing in a small terminal, then or later" {
   var player = Player {}
-  before = player.press("b1")
+  before = player.press("1b1")
   _ = player.resize(60, 20)
   _ = player.press("x{left}\x1b3")
   expect player.resize(80, 24) == before
@@ -390,7 +386,7 @@ test "keys do nothing in a small terminal, then or later" {
 
 test "the playback stands still in a small terminal, and then goes on" {
   var player = Player {}
-  before = player.press("b1w\r")
+  before = player.press("1b1w\r")
   _ = player.resize(60, 20)
   _ = player.watch(20s.ms() / beat.ms())
   expect player.resize(80, 24) == before
@@ -399,15 +395,15 @@ test "the playback stands still in a small terminal, and then goes on" {
 
 // Every kind of screen, and keys that get there with a plan to lose.
 table Showing | keys: Str {
-  list        | "b1\x1b"
-  number      | "b1\x1bh4"
-  no_number   | "b1\x1bh0\r"
-  help        | "b1?"
-  plan        | "b1\x1b[C"
-  refusal     | "b2"
-  playback    | "b1w\r"
-  outcome     | "b1w\r\r"
-  fastest     | "w\r\rs"
+  list        | "1b1\x1b"
+  number      | "1b1\x1bh4"
+  no_number   | "1b1\x1bh0\r"
+  help        | "1b1?"
+  plan        | "1b1\x1b[C"
+  refusal     | "1b2"
+  playback    | "1b1w\r"
+  outcome     | "1b1w\r\r"
+  fastest     | "1w\r\rs"
 }
 
 const game_keys: List<Text> = "abcdehmwxusny01239? \r\t\x7f\x1b".char_list().map(key => "{key}")
@@ -448,24 +444,24 @@ fn loss_after(keys: Str) -> Text? {
 }
 
 test loss_after {
-  "\x1b"                => none
-  "?"                   => none
-  "\x1b2\x1b3{right}"   => none
-  "bx"                  => none
-  "\r\r"                => none
-  "\r\rs"               => none
-  "b"                   => "1 plan"
-  "b\x1b2"              => "1 plan"
-  "b\x1b2w\x1b3\x1b1"   => "2 plans"
-  "b1w\r"               => "1 plan"
-  "b1w\r\r"             => "1 plan and 1 record"
-  "b1d\r\r\rx\x1b2"     => "1 record"
-  "b1d\r\rnb1w2\r\r\rx" => "1 plan and 2 records"
+  ""                     => none
+  "1?"                   => none
+  "2\x1b3{right}"        => none
+  "1bx"                  => none
+  "1\r\r"                => none
+  "1\r\rs"               => none
+  "1b"                   => "1 plan"
+  "1b\x1b2"              => "1 plan"
+  "1b\x1b2w\x1b3\x1b1"   => "2 plans"
+  "1b1w\r"               => "1 plan"
+  "1b1w\r\r"             => "1 plan and 1 record"
+  "1b1d\r\r\rx\x1b2"     => "1 record"
+  "1b1d\r\rnb1w2\r\r\rx" => "1 plan and 2 records"
 }
 
 test "only y quits from the question" {
   var player = Player {}
-  list = player.press("b\x1b")
+  list = player.press("1b\x1b")
   expect player.press(each("q", "Q")).contains("Quit?")
   expect player.press("2") == list
   expect player.press("qq") == list
@@ -476,14 +472,14 @@ test "only y quits from the question" {
 
 test "a control key closes the question, and a paste doesn't answer it" {
   var player = Player {}
-  plan = player.press("b")
+  plan = player.press("1b")
   expect player.press("q\x1b[200~y\x1b[201~").contains("Quit?")
   expect player.press(each("\x19", "\x1a", "\x1bOP")) == plan and not player.session.has_quit()
 }
 
 test "the question is asked and answered in a small terminal" {
   var player = Player {}
-  plan = player.press("b")
+  plan = player.press("1b")
   small = player.resize(60, each(20, 2))
   expect player.press("q").lines()[..2].map(row => row.trim_end())
     == ["Quit? You'd lose 1 plan, since nothing is saved.", "y quit   any other key keep playing"]
@@ -513,7 +509,7 @@ test "on any screen, nothing changes during the question or by the key that clos
 
 test "the playback goes on from where it was after the question" {
   var asked = Player {}, undisturbed = Player {}
-  _ = (asked.press("b1w\r"), undisturbed.press("b1w\r"))
+  _ = (asked.press("1b1w\r"), undisturbed.press("1b1w\r"))
   _ = asked.watch(5)
   _ = asked.press("q")
   _ = asked.watch(100)
@@ -522,15 +518,15 @@ test "the playback goes on from where it was after the question" {
 }
 
 test "the timetable marks the target, wherever the cursor is, until it's out of view" {
-  expect screen_after(right.repeat(each(0, 5))).lines()[15].contains(" 3  4 [5] 6  7")
-  far_ahead = screen_after(right.repeat(30))
+  expect screen_after("1{right.repeat(each(0, 5))}").lines()[15].contains(" 3  4 [5] 6  7")
+  far_ahead = screen_after("1{right.repeat(30)}")
   expect far_ahead.contains("Turn 30") and not far_ahead.contains("[")
 }
 
 test "every frame of a playback says whose round it is, even if my tiles are the fastest" {
   (keys, banner) = each(("\r", "Playing your round"), ("\r\rs", "Playing the fastest round"))
   var player = Player {}
-  var screen = player.press("b1w{keys}")
+  var screen = player.press("1b1w{keys}")
   expect player.app.desk.plan.tiles == player.app.level.best.tiles
   expect player.app.screen is :playing(_)
   while player.app.screen is :playing(_) {
@@ -540,8 +536,6 @@ test "every frame of a playback says whose round it is, even if my tiles are the
 
   expect not screen.contains("Playing")
 }
-
-fn fresh_game() -> Player { Player { app: App.new() } }
 
 fn squeezed(row: Str) -> Text { row.words().list().join(" ") }
 
@@ -558,8 +552,8 @@ fn open_title(screen: Str) -> Text {
 fn keys_for_fastest(app: App) -> Text { app.level.best.tiles.map(key_for).join("") }
 
 test "the arrows wrap round twelve rows, and change only a grade's number" {
-  var player = fresh_game()
-  expect player.press(each(left, right)) == screen_after("\x1b")
+  var player = Player {}
+  expect player.press(each(left, right)) == screen_after("")
   expect selected_row(player.press(down.repeat(9))) == "Easy 1 0 perfect so far"
   expect selected_row(player.press("{right}{down}")) == "Medium 1 0 perfect so far"
   expect selected_row(player.press(down.repeat(11))) == "Easy 2 0 perfect so far"
@@ -567,7 +561,7 @@ test "the arrows wrap round twelve rows, and change only a grade's number" {
 }
 
 test "Hard 3 can be opened with the arrows" {
-  var player = fresh_game()
+  var player = Player {}
   list = player.press(up)
   expect selected_row(list) == "Hard 1 0 perfect so far" and player.press(left) == list
   screen = player.press("{right}{right}\r")
@@ -579,7 +573,7 @@ test "Hard 3 can be opened with the arrows" {
 }
 
 test "copying the fastest round of Easy 1 earns its star, which counts once" {
-  var player = fresh_game()
+  var player = Player {}
   expect player.press("{up.repeat(3)}\r\r\rs").contains("Playing the fastest round")
   :playing(fastest) = copy player.app.screen else panic("it isn't playing")
   expect fastest.plan.tiles.any(tile => tile is :board(_))
@@ -596,7 +590,7 @@ test "copying the fastest round of Easy 1 earns its star, which counts once" {
 }
 
 test "a late round is listed, but only a perfect one is counted" {
-  var player = fresh_game()
+  var player = Player {}
   _ = player.press("{up.repeat(3)}\r")
   _ = player.press("{keys_for_fastest(player.app)}\r\rn")
   dawdled = player.app.level.blank_plan().up_to(player.app.level.target())
@@ -609,7 +603,7 @@ test "a late round is listed, but only a perfect one is counted" {
 }
 
 test "Hard 212 is the same, whatever was opened before" {
-  var first = fresh_game(), second = fresh_game()
+  var first = Player {}, second = Player {}
   screen = first.press("h212\r")
   expect open_title(screen) == "Hard 212"
   expect second.press("e5\r\x1bh211\r\x1b3\x1bH0212\r") == screen
@@ -620,7 +614,7 @@ test "any number of any grade can be typed, and is then on its row" (
   number: Number,
   is_formal: Bool,
 ) {
-  var player = fresh_game()
+  var player = Player {}
   keys = if is_formal {
     "{grade.title[..1]}{number.zero_pad(4)}"
   } else {
@@ -632,7 +626,7 @@ test "any number of any grade can be typed, and is then on its row" (
 }
 
 test "a number has up to four digits, and isn't empty or zero" {
-  var player = fresh_game()
+  var player = Player {}
   range = "The number is from 1 to 9999."
   expect not player.press("m").contains(range)
   expect player.press("\r").contains(range)
@@ -648,7 +642,7 @@ test "a number has up to four digits, and isn't empty or zero" {
 }
 
 test "other keys do nothing while a number is asked for" {
-  var player = fresh_game()
+  var player = Player {}
   screen = player.press(each("e", "e\r", "e12"))
   app = copy player.app
   for key in [up, down, left, right, "e", "M", "h", "?", " ", "\t", "-", "n", "y"] {
@@ -661,7 +655,7 @@ test "other keys do nothing while a number is asked for" {
 
 test "four plans are kept while fifty other puzzles are opened" {
   set_time_limit(120s)
-  var player = fresh_game()
+  var player = Player {}
   _ = player.press("e1\rw\x1bm1\rww\x1be2\rwww\x1b1b")
   for number in 1..=50 {
     expect open_title(player.press("\x1bh{number}\r")) == "Hard {number}"
@@ -682,7 +676,7 @@ test "four plans are kept while fifty other puzzles are opened" {
 }
 
 test "nothing comes after 9999" {
-  var player = fresh_game()
+  var player = Player {}
   expect open_title(player.press("e9999\r")) == "Easy 9999"
   list = player.press("\r\rn")
   expect selected_row(list) == "Easy 9999 0 perfect so far" and player.press(right) == list
@@ -691,7 +685,7 @@ test "nothing comes after 9999" {
 }
 
 test "a half-typed number survives the question about quitting, and a pause" {
-  var player = fresh_game()
+  var player = Player {}
   screen = player.press("\rb\x1bh4")
   expect screen.contains("Hard 4_") and player.press("q").contains("Quit?")
   expect player.press("2") == screen
@@ -705,7 +699,7 @@ test "the fastest round of any graded puzzle can be drawn at each turn, typed, a
   grade: Grade,
   number: Number,
 ) {
-  var player = fresh_game()
+  var player = Player {}
   _ = player.press("{grade.key}{number}\r")
   _ = player.press("{keys_for_fastest(player.app)}{left.repeat(player.app.level.target())}")
   expect player.press("\r\r").contains("A perfect round")
@@ -741,14 +735,14 @@ fn Player.visit(edit self, place: Place, work: Work) -> (Text, Verdict) {
 
 test "each puzzle is just as it would be if no other had been played" (visits: Visits) {
   set_time_limit(120s)
-  var rover = fresh_game(), stayers = Place.all.map(_ => fresh_game())
+  var rover = Player {}, stayers = Place.all.map(_ => Player {})
   for (place, work) in visits {
     expect rover.visit(place, work) == stayers[Int(place)].visit(place, work)
   }
 }
 
 fn watching_fastest(keys_to_open: Str) -> Player {
-  var player = fresh_game()
+  var player = Player {}
   _ = player.press("{keys_to_open}\r\rs")
   player
 }
@@ -804,7 +798,7 @@ test "in Hard 13, Kettle's mail is delivered where the carrier now waits" {
 }
 
 test "my own pacing is shown, played and judged, and outlasts watching the fastest" {
-  var player = fresh_game()
+  var player = Player {}
   expect player.press("e1\rwbab1\r").contains("A__A »»» B »»» A »»» B 1────► D")
   expect player.watch(ticks_per_turn).contains("You take the towpath to the Bakery.")
   expect player.watch(2 * ticks_per_turn).contains("You take the towpath to the Abbey.")
@@ -824,7 +818,7 @@ fn plan_row(screen: Str) -> Text {
 }
 
 test "Ctrl-H takes back a tile, but not from the question or a small terminal" {
-  var player = fresh_game()
+  var player = Player {}
   expect plan_row(player.press("1b1{ctrl_h}")) == "A »»» B"
   with_ride = player.press("u")
   expect plan_row(with_ride) == "A »»» B 1─► C"
@@ -835,7 +829,7 @@ test "Ctrl-H takes back a tile, but not from the question or a small terminal" {
 }
 
 test "Ctrl-H removes a digit, and isn't an h on the list" {
-  var player = fresh_game()
+  var player = Player {}
   list = player.press("")
   expect player.press(ctrl_h) == list
   expect open_title(player.press("h213{ctrl_h}2\r")) == "Hard 212"
@@ -907,7 +901,7 @@ fn hidden_marks(frame: Frame) -> Text {
 }
 
 test "with 16 colors, trees and waits show in the plan, in its playback and behind its outcome" {
-  var player = fresh_game()
+  var player = Player {}
   frame = player.frame_after("1wwb{each("", "\r", "\r\r")}")
   expect frame.text().contains("♣") and frame.text().contains("A__A__A")
   expect hidden_marks(frame) == ""
@@ -921,7 +915,7 @@ test "with 16 colors, no mark is hidden on any kind of screen" {
 // Between them, the nine puzzles have every map, boat color and kind of tile.
 test "with 16 colors, no mark is hidden on any turn of a round, or in its outcome or record" {
   set_time_limit(120s)
-  var player = fresh_game()
+  var player = Player {}
   _ = player.press("{each(1..=puzzles.size)}")
   start = player.app.level.blank_plan().up_to(each(0, player.app.level.target()))
   plan = fastest_finish(start, 99) else panic("the carrier is stranded")
@@ -934,17 +928,17 @@ test "with 16 colors, no mark is hidden on any turn of a round, or in its outcom
 fn paste(text: Str) -> Text { "\x1b[200~{text}\x1b[201~" }
 
 test "a pasted number is added as if typed, and waits for Enter" {
-  var player = fresh_game()
+  var player = Player {}
   screen = player.press("h{paste(" 212{each("\r", "\n", "\r\n")}")}")
   expect screen.contains("Hard 212_") and screen.contains("Which number?")
   expect open_title(player.press("\r")) == "Hard 212"
 
-  player = fresh_game()
+  player = Player {}
   expect open_title(player.press("e1{paste("07")}\r")) == "Easy 107"
 }
 
 test "any other paste adds nothing, and I'm told the range until the number changes" {
-  var player = fresh_game()
+  var player = Player {}
   range = "The number is from 1 to 9999."
   refused = player.press("m12{paste(each("345", "3 4", "Hard 3", "-3", "q", " ", ""))}")
   expect refused.contains("Medium 12_") and refused.contains(range)
@@ -956,7 +950,7 @@ test "any other paste adds nothing, and I'm told the range until the number chan
 }
 
 test "a paste does nothing on the list, in a plan, at the question or in a small terminal" {
-  var player = fresh_game()
+  var player = Player {}
   for keys in ["", "1b", "\x1bh2q"] {
     before = player.press(keys)
     expect player.press(paste("1")) == before
@@ -973,7 +967,7 @@ test "a paste does nothing on the list, in a plan, at the question or in a small
 fn blanks(picks: [u8]) -> Text { picks.map(pick => "{Char(" \t\r\n"[pick % 4])}").join("") }
 
 fn expect_refused(typed: Str, pasted: Str) {
-  var player = fresh_game()
+  var player = Player {}
   screen = player.press("h{typed}{paste(pasted)}")
   expect screen.contains("Hard {typed}_") and screen.contains("The number is from 1 to 9999.")
   expect not player.session.has_quit()
@@ -994,7 +988,7 @@ test "pasted digits are as if typed when they all fit, and are otherwise all ref
       if pasted_size == 0 or whole.size > 4 {
         expect_refused(typed, pasted)
       } else {
-        expect screen_after("\x1bh{typed}{paste(pasted)}") == screen_after("\x1bh{whole}")
+        expect screen_after("h{typed}{paste(pasted)}") == screen_after("h{whole}")
       }
     }
   }
@@ -1028,7 +1022,7 @@ test "a walk to where I already am is refused with the turn on which it would st
     ("1b1{left}", "b", "You're already at the Bakery on turn 2."),
     ("1b{right}{right}", "b", "You're already at the Bakery on turn 4."),
   )
-  var player = fresh_game()
+  var player = Player {}
   _ = player.press(keys)
   desk = copy player.app.desk
   expect player.press(walk).lines()[21] == refusal and player.app.desk == desk
