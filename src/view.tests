@@ -1,18 +1,25 @@
 // A Session runs the view with no terminal.
-import extra/tui { Color, format_runs }
+import extra/term_ui as ui
+import extra/tui { Color, Frame, Style, format_runs }
+import ./app { App }
 import ./catalog { Position, look_up }
-import ./grades { Number }
+import ./grades { Grade, Number }
 import ./number_entry { Digit }
+import ./playback { beat }
+import ./puzzles { puzzles }
 import ./rules { Tile }
 import ./samples { delivery_turns, wander }
+import ./scene { ticks_per_turn }
+import ./screen/look { run }
 import ./screen/timetable
 import ./solver { fastest_finish }
 import ./verdict { Verdict }
-
-const up = "\x1b[A"
-const down = "\x1b[B"
-const left = "\x1b[D"
-const right = "\x1b[C"
+import ./view { show }
+import ./words
+import ./gameplay/keys {
+  backspace, ctrl_h, down, end, enter, esc, game_key, game_keys, home, key_for, keys_for,
+  keys_for_fastest, left, paste, right, up,
+}
 
 // A new game, at the list of puzzles.
 type Player {
@@ -52,25 +59,17 @@ fn screen_after(keys: Str) -> Text {
 }
 
 test "the map shows where everyone will be at the time cursor" {
-  expect screen_after("1\x1b[D").contains("A@········2·········B")
-  expect not screen_after("1\x1b[C").contains("1B")
-  expect screen_after("1\x1b[C\x1b[C").contains("~1B~")
+  expect screen_after("1{left}").contains("A@········2·········B")
+  expect not screen_after("1{right}").contains("1B")
+  expect screen_after("1{right}{right}").contains("~1B~")
 }
 
 test "halfway to the Bakery, the carrier doesn't seem to be aboard boat 2" {
-  expect screen_after("1b\x1b[D").lines()[3].contains("A ·········@········B")
+  expect screen_after("1b{left}").lines()[3].contains("A ·········@········B")
 }
 
 test "letters walk, digits board and space waits" {
   expect screen_after(each("1b1 ", "1B1w")).contains("A »»» B 1─► C__C")
-}
-
-fn key_for(tile: Tile) -> Text {
-  match tile {
-    :wait => "w"
-    :walk(to) => "{to.lower_ascii()}"
-    :board(boat) => "{boat + 1}"
-  }
 }
 
 // A tile with no key, or with a command's key, could strand a player whom the rules wouldn't.
@@ -78,7 +77,7 @@ test "any plan that the rules allow can be typed" (puzzle: Position, picks: [u8;
   var player = Player {}
   player.app.open(:handmade(puzzle))
   plan = wander(player.app.level.blank_plan(), picks)
-  _ = player.press(plan.tiles.map(key_for).join(""))
+  _ = player.press(keys_for(plan))
   expect player.app.desk.plan.tiles == plan.tiles
 }
 
@@ -87,30 +86,30 @@ test "a tile that's refused says why, until the next key" {
   expect screen_after("1a").contains("You're already at the Abbey on turn 0.")
   expect screen_after("1b2").contains("Otter isn't at the Bakery with you on turn 2.")
   expect screen_after("1b1  ").contains("Everything is delivered.")
-  expect screen_after("1c\x1b[D") == screen_after("1")
+  expect screen_after("1c{left}") == screen_after("1")
 }
 
 test "a refusal doesn't hide the warning about replacing tiles after the menu or the help" {
-  inside_the_plan = "1b1\x1b[H"
-  away_and_back = each("\x1b\r", "??")
+  inside_the_plan = "1b1{home}"
+  away_and_back = each("{esc}{enter}", "??")
   expect screen_after("{inside_the_plan}c{away_and_back}").lines()[21]
     == "A tile placed now replaces the plan from turn 0 on."
 }
 
 test "tiles can be taken back, cleared and restored" {
-  expect screen_after("1b1\x7f") == screen_after("1b")
+  expect screen_after("1b1{backspace}") == screen_after("1b")
   expect screen_after("1b1x") == screen_after("1")
   expect screen_after("1b1xu") == screen_after("1b1")
 }
 
 test "Home and End go to the ends of the plan" {
-  expect screen_after("1b1\x1b[H ") == screen_after("1 ")
-  expect screen_after("1b1\x1b[H\x1b[F") == screen_after("1b1")
+  expect screen_after("1b1{home} ") == screen_after("1 ")
+  expect screen_after("1b1{home}{end}") == screen_after("1b1")
 }
 
 test "the round plays out as it was planned" {
   var player = Player {}
-  expect player.press("1b1w\r").contains("You take the towpath to the Bakery.")
+  expect player.press("1b1w{enter}").contains("You take the towpath to the Bakery.")
   expect player.watch(16).contains("Seeds delivered to Heron.")
   expect player.watch(24).contains("~1@")
   expect player.watch(8).contains("You wait at the Chapel.")
@@ -121,7 +120,7 @@ test "the round plays out as it was planned" {
 test "every frame of a round that isn't the fastest shows the player's own plan" {
   set_time_limit(120s)
   var player = Player {}
-  var screen = player.press(each("1b1d\r", "3b32ww\r"))
+  var screen = player.press(each("1b1d{enter}", "3b32ww{enter}"))
   (level, plan) = (copy player.app.level, copy player.app.desk.plan)
   deliveries = delivery_turns(plan)
   expect plan.tiles != level.best.tiles and player.app.screen is :playing(_)
@@ -153,15 +152,17 @@ test "the playback tells of the replies to several deliveries at one stop" {
 }
 
 test "the player's own plan stays in view behind the outcome" {
-  expect screen_after("9ww\r\r").lines().any(row => row.trim_end() == "@ Plan      A__A__A")
+  expect screen_after("9ww{enter}{enter}")
+    .lines()
+    .any(row => row.trim_end() == "@ Plan      A__A__A")
 }
 
 test "keys don't change the plan while it plays" {
-  expect screen_after("1b\r1wxu\x7f\x1b") == screen_after("1b")
+  expect screen_after("1b{enter}1wxu{backspace}{esc}") == screen_after("1b")
 }
 
 test "a slow round is compared with the earliest finish" {
-  screen = screen_after("1b1d\r\r")
+  screen = screen_after("1b1d{enter}{enter}")
   expect screen.contains("2 turns over the target")
   expect screen.contains("Your round         {"━".repeat(30)} turn 7")
   expect screen.contains("Earliest possible  {"━".repeat(22)} turn 5")
@@ -169,32 +170,34 @@ test "a slow round is compared with the earliest finish" {
 }
 
 test "an unfinished round gets no finishing time" {
-  screen = screen_after(each("1\r\r", "1b\r\r"))
+  screen = screen_after(each("1{enter}{enter}", "1b{enter}{enter}"))
   expect screen.contains("Mail still to deliver") and not screen.contains("Your round")
 }
 
 test "watching the fastest round leaves the player's own alone" {
   var player = Player {}
-  before = player.press("1w\r\r")
+  before = player.press("1w{enter}{enter}")
   expect player.press("s").contains("A »»» B 1─► C__C")
   expect player.watch(80) == before
-  expect player.press("\r") == screen_after("1w")
+  expect player.press(enter) == screen_after("1w")
 }
 
 test "each puzzle keeps its plan while another is open" {
-  expect screen_after("1b1\x1b\x1b[B\r").contains("By Return")
-  expect screen_after("1b1\x1b2ww\x1b1") == screen_after("1b1")
+  expect screen_after("1b1{esc}{down}{enter}").contains("By Return")
+  expect screen_after("1b1{esc}2ww{esc}1") == screen_after("1b1")
 }
 
 test "the menu remembers the best round, and gives no credit for watching the fastest" {
-  expect screen_after("1b1d\r\rs\r\r\x1b").contains("✓ 2 turns over the target")
-  expect screen_after("1b1w\r\r\r\x7fd\r\r\r\x1b").contains("★ A perfect round")
-  expect screen_after("1\r\rs\r\r\x1b") == screen_after("")
+  expect screen_after("1b1d{enter}{enter}s{enter}{enter}{esc}")
+    .contains("✓ 2 turns over the target")
+  expect screen_after("1b1w{enter}{enter}{enter}{backspace}d{enter}{enter}{enter}{esc}")
+    .contains("★ A perfect round")
+  expect screen_after("1{enter}{enter}s{enter}{enter}{esc}") == screen_after("")
 }
 
 test "each record is listed beside its own puzzle, and outlasts an unfinished round" {
-  perfect_then_unfinished = "\x1b2b1w2\r\r\rx\r\r\r"
-  menu_text = screen_after("1b1d\r\r\r{perfect_then_unfinished}\x1b\x1b[B")
+  perfect_then_unfinished = "{esc}2b1w2{enter}{enter}{enter}x{enter}{enter}{enter}"
+  menu_text = screen_after("1b1d{enter}{enter}{enter}{perfect_then_unfinished}{esc}{down}")
   expect menu_text.lines().filter(row => row.contains("deliveries"))[..3].map(row => row.trim())
     == [
       "1  First Post     2 boats, 2 deliveries    ✓ 2 turns over the target",
@@ -204,13 +207,13 @@ test "each record is listed beside its own puzzle, and outlasts an unfinished ro
 }
 
 test "n opens the next puzzle, or the menu after the last" {
-  expect screen_after("1b1w\r\rn") == screen_after("2")
-  expect screen_after("9\r\rn") == screen_after("{up.repeat(4)}")
+  expect screen_after("1b1w{enter}{enter}n") == screen_after("2")
+  expect screen_after("9{enter}{enter}n") == screen_after(up.repeat(4))
 }
 
 test "help goes back to where it was opened" {
   expect screen_after("1b?").contains("How to play")
-  expect screen_after("1b?1\x1b") == screen_after("1b")
+  expect screen_after("1b?1{esc}") == screen_after("1b")
   expect screen_after("??") == screen_after("")
 }
 
@@ -234,7 +237,7 @@ test "a small terminal asks for more room" (columns: u8, rows: u8) {
     expect screen.contains("Mailbag") or screen.contains("Please make")
   }
 
-  _ = player.press("b1w\r\r")
+  _ = player.press("b1w{enter}{enter}")
 }
 
 test "no keys finish a round ahead of its target" (puzzle: Position, picks: [u8; 30]) {
@@ -252,9 +255,9 @@ test "no keys finish a round ahead of its target" (puzzle: Position, picks: [u8;
 }
 
 test "tiles are offered only while planning, with a warning if they'd replace others" {
-  expect screen_after("1b1\x1b[D").contains("replaces the plan from turn 2 on")
-  expect screen_after("1b1\x1b[D").contains("board for Chapel")
-  expect not screen_after("1b1\r").contains("From the")
+  expect screen_after("1b1{left}").contains("replaces the plan from turn 2 on")
+  expect screen_after("1b1{left}").contains("board for Chapel")
+  expect not screen_after("1b1{enter}").contains("From the")
 }
 
 test "looking ahead to Heron delivers the Flour, and offers a ride" {
@@ -279,7 +282,7 @@ test "a boat that I've looked ahead to can be boarded, and one undo removes the 
   expect screen_after(boarded).contains("From the Gaol, turn 4")
   expect screen_after(boarded) == screen_after("9ww1")
   expect screen_after("{boarded}u") == screen_after("9")
-  expect screen_after("{boarded}u{right}{right}1\x7f") == screen_after("9ww")
+  expect screen_after("{boarded}u{right}{right}1{backspace}") == screen_after("9ww")
 }
 
 test "a tile that's refused after a look ahead adds no waits" {
@@ -297,7 +300,7 @@ test "if waiting would finish the round, just those waits can be placed" {
     == "No need to walk or board: waiting would finish the round on turn 5."
   expect player.app.desk.plan.end().turn == 4 and player.app.desk.cursor == 4 + turns
   expect player.press(each("w", " ")) == screen_after("1b1w") and player.app.desk.cursor == 5
-  expect player.press("\r\r").contains("A perfect round")
+  expect player.press("{enter}{enter}").contains("A perfect round")
 }
 
 test "a look ahead says that it's only if I wait, even beside a refusal" {
@@ -315,13 +318,15 @@ test "a look ahead says on which turn waiting would finish the round" {
 }
 
 test "no waits are supposed inside a plan, after a finished one or once it's played" {
-  screen = screen_after(each("1b1", "1b1{left}", "1b1w{right}", "1b1{right}\r", "1b1{right}\r\r"))
+  screen = screen_after(
+    each("1b1", "1b1{left}", "1b1w{right}", "1b1{right}{enter}", "1b1{right}{enter}{enter}")
+  )
   expect not screen.contains("if you wait") and not screen.contains("..")
 }
 
 test "only the tiles that were placed are played and judged" {
   var player = Player {}
-  _ = player.press("1b1{right}\r")
+  _ = player.press("1b1{right}{enter}")
   screen = player.watch(49)
   expect screen.contains("Mail still to deliver") and screen.contains("Turn 4")
   expect player.app.record(:handmade(0)) is :unfinished
@@ -330,7 +335,7 @@ test "only the tiles that were placed are played and judged" {
 fn player_with_plan(puzzle: Position, picks: [u8]) -> Player {
   var player = Player {}
   player.app.open(:handmade(puzzle))
-  _ = player.press(wander(player.app.level.blank_plan(), picks).tiles.map(key_for).join(""))
+  _ = player.press(keys_for(wander(player.app.level.blank_plan(), picks)))
   player
 }
 
@@ -379,14 +384,14 @@ test "keys do nothing in a small terminal, then or later" {
   var player = Player {}
   before = player.press("1b1")
   _ = player.resize(60, 20)
-  _ = player.press("x{left}\x1b3")
+  _ = player.press("x{left}{esc}3")
   expect player.resize(80, 24) == before
   expect player.app.desk.plan.tiles.size == 2 and player.app.desk.cursor == 4
 }
 
 test "the playback stands still in a small terminal, and then goes on" {
   var player = Player {}
-  before = player.press("1b1w\r")
+  before = player.press("1b1w{enter}")
   _ = player.resize(60, 20)
   _ = player.watch(20s.ms() / beat.ms())
   expect player.resize(80, 24) == before
@@ -395,21 +400,16 @@ test "the playback stands still in a small terminal, and then goes on" {
 
 // Every kind of screen, and keys that get there with a plan to lose.
 table Showing | keys: Str {
-  list        | "1b1\x1b"
-  number      | "1b1\x1bh4"
-  no_number   | "1b1\x1bh0\r"
+  list        | "1b1{esc}"
+  number      | "1b1{esc}h4"
+  no_number   | "1b1{esc}h0{enter}"
   help        | "1b1?"
-  plan        | "1b1\x1b[C"
+  plan        | "1b1{right}"
   refusal     | "1b2"
-  playback    | "1b1w\r"
-  outcome     | "1b1w\r\r"
-  fastest     | "1w\r\rs"
+  playback    | "1b1w{enter}"
+  outcome     | "1b1w{enter}{enter}"
+  fastest     | "1w{enter}{enter}s"
 }
-
-const game_keys: List<Text> = "abcdehmwxusny01239? \r\t\x7f\x1b".char_list().map(key => "{key}")
-  + "ABCDHF".char_list().map(key => "\x1b[{key}")
-
-fn game_key(pick: u8) -> Str { game_keys[pick % game_keys.size] }
 
 data SmallSize { columns: u8, rows: u8 } where columns < 80 or rows < 24
 
@@ -444,24 +444,24 @@ fn loss_after(keys: Str) -> Text? {
 }
 
 test loss_after {
-  ""                     => none
-  "1?"                   => none
-  "2\x1b3{right}"        => none
-  "1bx"                  => none
-  "1\r\r"                => none
-  "1\r\rs"               => none
-  "1b"                   => "1 plan"
-  "1b\x1b2"              => "1 plan"
-  "1b\x1b2w\x1b3\x1b1"   => "2 plans"
-  "1b1w\r"               => "1 plan"
-  "1b1w\r\r"             => "1 plan and 1 record"
-  "1b1d\r\r\rx\x1b2"     => "1 record"
-  "1b1d\r\rnb1w2\r\r\rx" => "1 plan and 2 records"
+  ""                                 => none
+  "1?"                               => none
+  "2{esc}3{right}"                   => none
+  "1bx"                              => none
+  "1{enter}{enter}"                  => none
+  "1{enter}{enter}s"                 => none
+  "1b"                               => "1 plan"
+  "1b{esc}2"                         => "1 plan"
+  "1b{esc}2w{esc}3{esc}1"            => "2 plans"
+  "1b1w{enter}"                      => "1 plan"
+  "1b1w{enter}{enter}"               => "1 plan and 1 record"
+  "1b1d{enter}{enter}{enter}x{esc}2" => "1 record"
+  "1b1d{enter}{enter}nb1w2{enter}{enter}{enter}x" => "1 plan and 2 records"
 }
 
 test "only y quits from the question" {
   var player = Player {}
-  list = player.press("1b\x1b")
+  list = player.press("1b{esc}")
   expect player.press(each("q", "Q")).contains("Quit?")
   expect player.press("2") == list
   expect player.press("qq") == list
@@ -509,11 +509,11 @@ test "on any screen, nothing changes during the question or by the key that clos
 
 test "the playback goes on from where it was after the question" {
   var asked = Player {}, undisturbed = Player {}
-  _ = (asked.press("1b1w\r"), undisturbed.press("1b1w\r"))
+  _ = (asked.press("1b1w{enter}"), undisturbed.press("1b1w{enter}"))
   _ = asked.watch(5)
   _ = asked.press("q")
   _ = asked.watch(100)
-  _ = asked.press("\r")
+  _ = asked.press(enter)
   expect asked.watch(5) == undisturbed.watch(10) and asked.app == undisturbed.app
 }
 
@@ -524,7 +524,8 @@ test "the timetable marks the target, wherever the cursor is, until it's out of 
 }
 
 test "every frame of a playback says whose round it is, even if my tiles are the fastest" {
-  (keys, banner) = each(("\r", "Playing your round"), ("\r\rs", "Playing the fastest round"))
+  (keys, banner) =
+    each((enter, "Playing your round"), ("{enter}{enter}s", "Playing the fastest round"))
   var player = Player {}
   var screen = player.press("1b1w{keys}")
   expect player.app.desk.plan.tiles == player.app.level.best.tiles
@@ -549,8 +550,6 @@ fn open_title(screen: Str) -> Text {
   screen.cut_text("  ").0
 }
 
-fn keys_for_fastest(app: App) -> Text { app.level.best.tiles.map(key_for).join("") }
-
 test "the arrows wrap round twelve rows, and change only a grade's number" {
   var player = Player {}
   expect player.press(each(left, right)) == screen_after("")
@@ -564,49 +563,50 @@ test "Hard 3 can be opened with the arrows" {
   var player = Player {}
   list = player.press(up)
   expect selected_row(list) == "Hard 1 0 perfect so far" and player.press(left) == list
-  screen = player.press("{right}{right}\r")
+  screen = player.press("{right}{right}{enter}")
   expect open_title(screen) == "Hard 3" and screen.lines()[19].starts_with("4 ")
   expect screen.contains("0 of 6 delivered") and screen.count("↳") >= 2
   expect screen.lines()[0].last_bytes(2).to_int() is some(target) and 16 <= target <= 22
-  expect selected_row(player.press("\x1b")) == "Hard 3 0 perfect so far"
+  expect selected_row(player.press(esc)) == "Hard 3 0 perfect so far"
   expect selected_row(player.press(down)).starts_with("First Post")
 }
 
 test "copying the fastest round of Easy 1 earns its star, which counts once" {
   var player = Player {}
-  expect player.press("{up.repeat(3)}\r\r\rs").contains("Playing the fastest round")
+  expect player.press("{up.repeat(3)}{enter}{enter}{enter}s").contains("Playing the fastest round")
   :playing(fastest) = copy player.app.screen else panic("it isn't playing")
   expect fastest.plan.tiles.any(tile => tile is :board(_))
   expect player.press("").lines()[0].ends_with("Target: turn {fastest.plan.end().turn}")
   expect player.watch(130).contains("Mail still to deliver") and player.app.record_count() == 0
 
-  expect player.press("\r{fastest.plan.tiles.map(key_for).join("")}\r")
-    .contains("Playing your round")
-  expect player.press("\r").contains("A perfect round")
-  expect open_title(player.press("\r\r\rn")) == "Easy 2" and player.app.desk.plan.tiles.is_empty()
-  expect selected_row(player.press("\x1b")) == "Easy 2 1 perfect so far"
+  expect player.press("{enter}{keys_for(fastest.plan)}{enter}").contains("Playing your round")
+  expect player.press(enter).contains("A perfect round")
+  expect open_title(player.press("{enter}{enter}{enter}n")) == "Easy 2"
+    and player.app.desk.plan.tiles.is_empty()
+  expect selected_row(player.press(esc)) == "Easy 2 1 perfect so far"
   expect selected_row(player.press(left)) == "Easy 1 1 perfect so far ★ A perfect round"
   expect selected_row(player.press(down)) == "Medium 1 0 perfect so far"
 }
 
 test "a late round is listed, but only a perfect one is counted" {
   var player = Player {}
-  _ = player.press("{up.repeat(3)}\r")
-  _ = player.press("{keys_for_fastest(player.app)}\r\rn")
+  _ = player.press("{up.repeat(3)}{enter}")
+  _ = player.press("{keys_for_fastest(player.app)}{enter}{enter}n")
   dawdled = player.app.level.blank_plan().up_to(player.app.level.target())
   late = fastest_finish(dawdled, 99) else panic("the carrier is stranded")
-  _ = player.press("{late.tiles.map(key_for).join("")}\r\r\r")
-  expect selected_row(player.press("\x1b")).starts_with("Easy 2 1 perfect so far ✓")
-  expect selected_row(player.press("\rx{keys_for_fastest(player.app)}\r\r\r\x1b"))
-    == "Easy 2 2 perfect so far ★ A perfect round"
+  _ = player.press("{keys_for(late)}{enter}{enter}{enter}")
+  expect selected_row(player.press(esc)).starts_with("Easy 2 1 perfect so far ✓")
+  expect selected_row(
+    player.press("{enter}x{keys_for_fastest(player.app)}{enter}{enter}{enter}{esc}")
+  ) == "Easy 2 2 perfect so far ★ A perfect round"
   expect player.press("q").contains("You'd lose 2 plans and 2 records")
 }
 
 test "Hard 212 is the same, whatever was opened before" {
   var first = Player {}, second = Player {}
-  screen = first.press("h212\r")
+  screen = first.press("h212{enter}")
   expect open_title(screen) == "Hard 212"
-  expect second.press("e5\r\x1bh211\r\x1b3\x1bH0212\r") == screen
+  expect second.press("e5{enter}{esc}h211{enter}{esc}3{esc}H0212{enter}") == screen
 }
 
 test "any number of any grade can be typed, and is then on its row" (
@@ -621,29 +621,29 @@ test "any number of any grade can be typed, and is then on its row" (
     "{grade.name[..1]}{number}"
   }
 
-  expect open_title(player.press("{keys}\r")) == "{grade.title} {number}"
-  expect selected_row(player.press("\x1b{down}{up}")) == "{grade.title} {number} 0 perfect so far"
+  expect open_title(player.press("{keys}{enter}")) == "{grade.title} {number}"
+  expect selected_row(player.press("{esc}{down}{up}")) == "{grade.title} {number} 0 perfect so far"
 }
 
 test "a number has up to four digits, and isn't empty or zero" {
   var player = Player {}
   range = "The number is from 1 to 9999."
   expect not player.press("m").contains(range)
-  expect player.press("\r").contains(range)
+  expect player.press(enter).contains(range)
   expect not player.press("0").contains(range)
-  expect player.press("\r").contains(range)
-  expect not player.press("\x7f").contains(range)
+  expect player.press(enter).contains(range)
+  expect not player.press(backspace).contains(range)
   expect player.press("12x345").contains("Medium 1234_")
-  expect open_title(player.press("\x7f\r")) == "Medium 123"
-  list = player.press("\x1b")
+  expect open_title(player.press("{backspace}{enter}")) == "Medium 123"
+  list = player.press(esc)
   expect selected_row(list) == "Medium 123 0 perfect so far"
-  expect player.press("{each("m", "e")}7\x1b") == list
+  expect player.press("{each("m", "e")}7{esc}") == list
   expect open_title(player.press("7")) == "Regatta"
 }
 
 test "other keys do nothing while a number is asked for" {
   var player = Player {}
-  screen = player.press(each("e", "e\r", "e12"))
+  screen = player.press(each("e", "e{enter}", "e12"))
   app = copy player.app
   for key in [up, down, left, right, "e", "M", "h", "?", " ", "\t", "-", "n", "y"] {
     expect player.press(key) == screen and player.app == app
@@ -656,17 +656,17 @@ test "other keys do nothing while a number is asked for" {
 test "four plans are kept while fifty other puzzles are opened" {
   set_time_limit(120s)
   var player = Player {}
-  _ = player.press("e1\rw\x1bm1\rww\x1be2\rwww\x1b1b")
+  _ = player.press("e1{enter}w{esc}m1{enter}ww{esc}e2{enter}www{esc}1b")
   for number in 1..=50 {
-    expect open_title(player.press("\x1bh{number}\r")) == "Hard {number}"
+    expect open_title(player.press("{esc}h{number}{enter}")) == "Hard {number}"
     expect player.app.desk.plan.tiles.is_empty()
   }
 
   expect player.press("q").contains("You'd lose 4 plans,")
-  _ = player.press("n\x1b1")
+  _ = player.press("n{esc}1")
   expect player.app.desk.plan.tiles == [Tile.walk('B')]
   for (keys, waits) in [("e1", 1), ("e2", 3), ("m1", 2)] {
-    _ = player.press("\x1b{keys}\r")
+    _ = player.press("{esc}{keys}{enter}")
     expect player.app.desk.plan.tiles == List.filled(waits, Tile.wait)
     expect player.app.desk.cursor == waits
   }
@@ -677,8 +677,8 @@ test "four plans are kept while fifty other puzzles are opened" {
 
 test "nothing comes after 9999" {
   var player = Player {}
-  expect open_title(player.press("e9999\r")) == "Easy 9999"
-  list = player.press("\r\rn")
+  expect open_title(player.press("e9999{enter}")) == "Easy 9999"
+  list = player.press("{enter}{enter}n")
   expect selected_row(list) == "Easy 9999 0 perfect so far" and player.press(right) == list
   _ = player.press("q")
   expect player.session.has_quit()
@@ -686,13 +686,13 @@ test "nothing comes after 9999" {
 
 test "a half-typed number survives the question about quitting, and a pause" {
   var player = Player {}
-  screen = player.press("\rb\x1bh4")
+  screen = player.press("{enter}b{esc}h4")
   expect screen.contains("Hard 4_") and player.press("q").contains("Quit?")
   expect player.press("2") == screen
   _ = player.resize(60, 20)
-  _ = player.press("7\r")
+  _ = player.press("7{enter}")
   expect player.resize(80, 24) == screen
-  expect open_title(player.press("\r")) == "Hard 4"
+  expect open_title(player.press(enter)) == "Hard 4"
 }
 
 test "the fastest round of any graded puzzle can be drawn at each turn, typed, and is perfect" (
@@ -700,18 +700,18 @@ test "the fastest round of any graded puzzle can be drawn at each turn, typed, a
   number: Number,
 ) {
   var player = Player {}
-  _ = player.press("{grade.key}{number}\r")
+  _ = player.press("{grade.key}{number}{enter}")
   _ = player.press("{keys_for_fastest(player.app)}{left.repeat(player.app.level.target())}")
-  expect player.press("\r\r").contains("A perfect round")
+  expect player.press("{enter}{enter}").contains("A perfect round")
 }
 
 // Few enough to be come back to, and alike enough to be mixed up.
 table Place  | keys: Str {
   first_post | "1"
   by_return  | "2"
-  easy_1     | "e1\r"
-  easy_2     | "e1\r\x1b{right}\r"
-  medium_1   | "m1\r"
+  easy_1     | "e1{enter}"
+  easy_2     | "e1{enter}{esc}{right}{enter}"
+  medium_1   | "m1{enter}"
 }
 
 type Work = nothing | wait | look_ahead | clear | undo | solve
@@ -726,10 +726,10 @@ fn Player.visit(edit self, place: Place, work: Work) -> (Text, Verdict) {
     :look_ahead => right
     :clear => "x"
     :undo => "u"
-    :solve => "x\x1b[H{keys_for_fastest(@app)}\r\r\r"
+    :solve => "x{home}{keys_for_fastest(@app)}{enter}{enter}{enter}"
   })
 
-  _ = @press("\x1b")
+  _ = @press(esc)
   (screen, @app.record(@app.puzzle))
 }
 
@@ -743,41 +743,41 @@ test "each puzzle is just as it would be if no other had been played" (visits: V
 
 fn watching_fastest(keys_to_open: Str) -> Player {
   var player = Player {}
-  _ = player.press("{keys_to_open}\r\rs")
+  _ = player.press("{keys_to_open}{enter}{enter}s")
   player
 }
 
 fn fastest_shown(keys_to_open: Str) -> Text {
   :playing(playback) = watching_fastest(keys_to_open).app.screen else panic("it isn't playing")
-  "{playback.plan.tiles.map(key_for).join("")} by turn {playback.plan.end().turn}"
+  "{keys_for(playback.plan)} by turn {playback.plan.end().turn}"
 }
 
 test "the fastest round waits instead of pacing" {
-  expect fastest_shown("e2\r") == "wwww1www by turn 9"
-  expect fastest_shown("e1\r") == "wwwwwb1 by turn 10"
-  expect fastest_shown("m3\r") == "wwww1wwwwwww by turn 14"
-  expect fastest_shown("h13\r") == "www2{"w".repeat(14)} by turn 20"
-  expect fastest_shown("h4\r") == "4e4{"w".repeat(12)}3ww by turn 21"
+  expect fastest_shown("e2{enter}") == "wwww1www by turn 9"
+  expect fastest_shown("e1{enter}") == "wwwwwb1 by turn 10"
+  expect fastest_shown("m3{enter}") == "wwww1wwwwwww by turn 14"
+  expect fastest_shown("h13{enter}") == "www2{"w".repeat(14)} by turn 20"
+  expect fastest_shown("h4{enter}") == "4e4{"w".repeat(12)}3ww by turn 21"
   expect fastest_shown("9") == "ww1ww4wwwwww44g43 by turn 21"
 }
 
 test "the fastest round keeps its walks if it doesn't come back, or comes back by boat" {
   expect fastest_shown("1") == "b1w by turn 5"
-  expect fastest_shown("h1\r") == "w33wwwwc4b by turn 16"
+  expect fastest_shown("h1{enter}") == "w33wwwwc4b by turn 16"
   expect fastest_shown("7") == "g11w3wwc2a by turn 15"
 }
 
 test "the fastest round keeps just the strolls that its mail depends on" {
   expect fastest_shown("5") == "be22cwf by turn 12"
-  expect fastest_shown("e424\r") == "wwww2wfe by turn 10"
-  expect fastest_shown("m1\r") == "wbwwww3wwww by turn 13"
+  expect fastest_shown("e424{enter}") == "wwww2wfe by turn 10"
+  expect fastest_shown("m1{enter}") == "wbwwww3wwww by turn 13"
 
   // Its first stroll can go only because its second does.
-  expect fastest_shown("m7809\r") == "wwwww3wwwwww by turn 13"
+  expect fastest_shown("m7809{enter}") == "wwwww3wwwwww by turn 13"
 }
 
 test "the plan's row, the map and the words show a wait where Easy 1 had a stroll" {
-  var player = watching_fastest("e1\r")
+  var player = watching_fastest("e1{enter}")
   screen = player.watch(3 * ticks_per_turn)
   expect screen.contains("Turn 3 ") and screen.contains("You wait at the Abbey.")
   expect screen.contains("A@····") and screen.contains("A__A__A__A__A__A »»» B 1────► D")
@@ -785,7 +785,7 @@ test "the plan's row, the map and the words show a wait where Easy 1 had a strol
 
 test "in Hard 13, Kettle's mail is delivered where the carrier now waits" {
   set_time_limit(120s)
-  var player = watching_fastest("h13\r")
+  var player = watching_fastest("h13{enter}")
   var screen = player.press("")
   row = screen.lines()[16..20].first_where(line => line.contains("Kettle")) else panic("no Kettle")
   expect row.count("✓") == 1 and row.char_list()[12 + 12 * 3..][..2] == ['C', '✓']
@@ -799,18 +799,16 @@ test "in Hard 13, Kettle's mail is delivered where the carrier now waits" {
 
 test "my own pacing is shown, played and judged, and outlasts watching the fastest" {
   var player = Player {}
-  expect player.press("e1\rwbab1\r").contains("A__A »»» B »»» A »»» B 1────► D")
+  expect player.press("e1{enter}wbab1{enter}").contains("A__A »»» B »»» A »»» B 1────► D")
   expect player.watch(ticks_per_turn).contains("You take the towpath to the Bakery.")
   expect player.watch(2 * ticks_per_turn).contains("You take the towpath to the Abbey.")
   expect player.watch(2 * ticks_per_turn).contains("You take the towpath to the Bakery.")
-  expect player.press("\r").contains("A perfect round")
-  _ = player.press("s\x1b")
-  expect player.app.desk.plan.tiles.map(key_for).join("") == "wbab1"
+  expect player.press(enter).contains("A perfect round")
+  _ = player.press("s{esc}")
+  expect keys_for(player.app.desk.plan) == "wbab1"
   _ = player.press("u")
-  expect player.app.desk.plan.tiles.map(key_for).join("") == "wbab"
+  expect keys_for(player.app.desk.plan) == "wbab"
 }
-
-const ctrl_h = "\x08"
 
 fn plan_row(screen: Str) -> Text {
   (_, some(rest)) = screen.cut_text("\n@ Plan") else panic("there's no plan in {screen}")
@@ -832,22 +830,22 @@ test "Ctrl-H removes a digit, and isn't an h on the list" {
   var player = Player {}
   list = player.press("")
   expect player.press(ctrl_h) == list
-  expect open_title(player.press("h213{ctrl_h}2\r")) == "Hard 212"
+  expect open_title(player.press("h213{ctrl_h}2{enter}")) == "Hard 212"
 }
 
 // The game's keys that terminals send in more than one way.
 table Spelling | usual: Str | other: Str {
-  backspace    | "\x7f"     | ctrl_h
-  up           | "\x1b[A"   | "\x1bOA"
-  down         | "\x1b[B"   | "\x1bOB"
-  right        | "\x1b[C"   | "\x1bOC"
-  left         | "\x1b[D"   | "\x1bOD"
-  xterm_home   | "\x1b[H"   | "\x1bOH"
-  xterm_end    | "\x1b[F"   | "\x1bOF"
-  linux_home   | "\x1b[H"   | "\x1b[1~"
-  linux_end    | "\x1b[F"   | "\x1b[4~"
-  rxvt_home    | "\x1b[H"   | "\x1b[7~"
-  rxvt_end     | "\x1b[F"   | "\x1b[8~"
+  backspace    | backspace  | ctrl_h
+  up           | up         | "\x1bOA"
+  down         | down       | "\x1bOB"
+  right        | right      | "\x1bOC"
+  left         | left       | "\x1bOD"
+  xterm_home   | home       | "\x1bOH"
+  xterm_end    | end        | "\x1bOF"
+  linux_home   | home       | "\x1b[1~"
+  linux_end    | end        | "\x1b[4~"
+  rxvt_home    | home       | "\x1b[7~"
+  rxvt_end     | end        | "\x1b[8~"
 }
 
 type Cover = nothing | question | pause | question_in_pause
@@ -902,7 +900,7 @@ fn hidden_marks(frame: Frame) -> Text {
 
 test "with 16 colors, trees and waits show in the plan, in its playback and behind its outcome" {
   var player = Player {}
-  frame = player.frame_after("1wwb{each("", "\r", "\r\r")}")
+  frame = player.frame_after("1wwb{each("", enter, "{enter}{enter}")}")
   expect frame.text().contains("♣") and frame.text().contains("A__A__A")
   expect hidden_marks(frame) == ""
 }
@@ -919,22 +917,20 @@ test "with 16 colors, no mark is hidden on any turn of a round, or in its outcom
   _ = player.press("{each(1..=puzzles.size)}")
   start = player.app.level.blank_plan().up_to(each(0, player.app.level.target()))
   plan = fastest_finish(start, 99) else panic("the carrier is stranded")
-  _ = player.press(plan.tiles.map(key_for).join(""))
-  for keys in ["\x1b[H"] + List.filled(plan.end().turn, right) + ["\r", "\r", "\r\x1b"] {
+  _ = player.press(keys_for(plan))
+  for keys in [home] + List.filled(plan.end().turn, right) + [enter, enter, "{enter}{esc}"] {
     expect hidden_marks(player.frame_after(keys)) == ""
   }
 }
-
-fn paste(text: Str) -> Text { "\x1b[200~{text}\x1b[201~" }
 
 test "a pasted number is added as if typed, and waits for Enter" {
   var player = Player {}
   screen = player.press("h{paste(" 212{each("\r", "\n", "\r\n")}")}")
   expect screen.contains("Hard 212_") and screen.contains("Which number?")
-  expect open_title(player.press("\r")) == "Hard 212"
+  expect open_title(player.press(enter)) == "Hard 212"
 
   player = Player {}
-  expect open_title(player.press("e1{paste("07")}\r")) == "Easy 107"
+  expect open_title(player.press("e1{paste("07")}{enter}")) == "Easy 107"
 }
 
 test "any other paste adds nothing, and I'm told the range until the number changes" {
@@ -946,12 +942,12 @@ test "any other paste adds nothing, and I'm told the range until the number chan
   screen = player.press(paste("34"))
   expect screen.contains("Medium 1234_") and not screen.contains(range)
   expect player.press("{paste("5")}5").contains(range)
-  expect not player.press("\x7f").contains(range)
+  expect not player.press(backspace).contains(range)
 }
 
 test "a paste does nothing on the list, in a plan, at the question or in a small terminal" {
   var player = Player {}
-  for keys in ["", "1b", "\x1bh2q"] {
+  for keys in ["", "1b", "{esc}h2q"] {
     before = player.press(keys)
     expect player.press(paste("1")) == before
   }
@@ -1039,7 +1035,7 @@ test "a refusal that puts me at a landing names the tile's turn, and the map has
     + List.filled_by(plan.town.boats.size, boat => key_for(:board(boat)))
   var start = 0, map_at_start = ""
   for cursor in 0..=plan.end().turn + 1 {
-    screen = player.press(if cursor == 0 { "\x1b[H" } else { right })
+    screen = player.press(if cursor == 0 { home } else { right })
     if cursor > plan.end().turn or plan.stops.any(stop => stop.turn == cursor) {
       (start, map_at_start) = (cursor, map_and_sidebar(screen))
     }
