@@ -33,6 +33,8 @@ pub fn plan_of(town: Town, tiles: [Tile]) -> Plan {
   plan
 }
 
+pub type FewPicks = List<u8> where it.size <= 12
+
 // Adds a tile for each pick, out of those that can be played, until the round is finished.
 pub fn wander(take plan: Plan, picks: [u8]) -> Plan {
   for pick in picks {

@@ -1,62 +1,26 @@
 // A Session runs the view with no terminal.
-import extra/term_ui as ui
 import extra/tui { Color, Frame, Style, format_runs }
-import ./app { App }
 import ./catalog { Position, look_up }
 import ./grades { Grade, Number }
 import ./number_entry { Digit }
 import ./playback { beat }
 import ./puzzles { puzzles }
 import ./rules { Tile }
-import ./samples { delivery_turns, wander }
+import ./samples { FewPicks, delivery_turns, wander }
 import ./scene { ticks_per_turn }
 import ./screen/look { run }
 import ./screen/timetable
 import ./solver { fastest_finish }
 import ./verdict { Verdict }
-import ./view { show }
 import ./words
 import ./gameplay/keys {
   backspace, ctrl_h, down, end, enter, esc, game_key, game_keys, home, key_for, keys_for,
   keys_for_fastest, left, paste, right, up,
 }
-
-// A new game, at the list of puzzles.
-type Player {
-  app: App = App.new(),
-  size: (Int, Int) = (80, 24),
-  session: ui.Session = ui.Session.new((80, 24)),
+import ./gameplay/player {
+  Cover, Player, Showing, player_at, player_in, player_with_plan, screen_after,
 }
-
-fn Player.frame_after(edit self, keys: Str) -> Frame {
-  @session.resize(@size)
-  @session.send_keys(keys, uses_alt: false)
-  (columns, rows) = @size
-  edit app = @app
-  @session.render((edit provider) => with ui.View = edit provider { show(edit app, columns, rows) })
-}
-
-// Returns the text on the screen after these keys are typed.
-fn Player.press(edit self, keys: Str) -> Text { @frame_after(keys).text() }
-
-fn Player.watch(edit self, beats: Int) -> Text {
-  for _ in 0..beats {
-    @session.advance(beat)
-    _ = @press("")
-  }
-
-  @press("")
-}
-
-fn Player.resize(edit self, columns: Int, rows: Int) -> Text {
-  @size = (columns, rows)
-  @press("")
-}
-
-fn screen_after(keys: Str) -> Text {
-  var player = Player {}
-  player.press(keys)
-}
+import ./gameplay/reading { map_and_sidebar, message, open_title, plan_row, selected_row, top_row }
 
 test "the map shows where everyone will be at the time cursor" {
   expect screen_after("1{left}").contains("A@········2·········B")
@@ -74,8 +38,7 @@ test "letters walk, digits board and space waits" {
 
 // A tile with no key, or with a command's key, could strand a player whom the rules wouldn't.
 test "any plan that the rules allow can be typed" (puzzle: Position, picks: [u8; 20]) {
-  var player = Player {}
-  player.app.open(:handmade(puzzle))
+  var player = player_in(puzzle)
   plan = wander(player.app.level.blank_plan(), picks)
   _ = player.press(keys_for(plan))
   expect player.app.desk.plan.tiles == plan.tiles
@@ -92,7 +55,7 @@ test "a tile that's refused says why, until the next key" {
 test "a refusal doesn't hide the warning about replacing tiles after the menu or the help" {
   inside_the_plan = "1b1{home}"
   away_and_back = each("{esc}{enter}", "??")
-  expect screen_after("{inside_the_plan}c{away_and_back}").lines()[21]
+  expect message(screen_after("{inside_the_plan}c{away_and_back}"))
     == "A tile placed now replaces the plan from turn 0 on."
 }
 
@@ -241,9 +204,7 @@ test "a small terminal asks for more room" (columns: u8, rows: u8) {
 }
 
 test "no keys finish a round ahead of its target" (puzzle: Position, picks: [u8; 30]) {
-  var player = Player {}
-  player.app.open(:handmade(puzzle))
-  _ = player.press("")
+  var player = player_in(puzzle)
   for pick in picks {
     events = player.session.active_events().filter(event => event is not :key(:char('q' | 'Q'), _))
     player.session.send_event(events[pick % events.size])
@@ -296,7 +257,7 @@ test "a tile that's refused after a look ahead adds no waits" {
 test "if waiting would finish the round, just those waits can be placed" {
   var player = Player {}
   turns = each(1, 3)
-  expect player.press("1b1{right.repeat(turns)}{each("d", "2")}").lines()[21]
+  expect message(player.press("1b1{right.repeat(turns)}{each("d", "2")}"))
     == "No need to walk or board: waiting would finish the round on turn 5."
   expect player.app.desk.plan.end().turn == 4 and player.app.desk.cursor == 4 + turns
   expect player.press(each("w", " ")) == screen_after("1b1w") and player.app.desk.cursor == 5
@@ -305,7 +266,7 @@ test "if waiting would finish the round, just those waits can be placed" {
 
 test "a look ahead says that it's only if I wait, even beside a refusal" {
   expect screen_after("3{right}{each("", "2")}").contains("Only if you wait until turn 1")
-  expect screen_after("3{right}").lines()[21]
+  expect message(screen_after("3{right}"))
     == "A tile placed now starts on turn 1, and adds the waits (..) before it."
 }
 
@@ -313,8 +274,7 @@ test "a look ahead says on which turn waiting would finish the round" {
   screen = screen_after("1b1{right}{right}{right}")
   expect screen.contains("Turn 7") and screen.contains("Only if you wait until turn 5")
   expect screen.lines()[18] == "@ Plan      A »»» B 1─► C..C"
-  expect screen.lines()[21]
-    == "Waiting would finish the round on turn 5. Press w to wait until then."
+  expect message(screen) == "Waiting would finish the round on turn 5. Press w to wait until then."
 }
 
 test "no waits are supposed inside a plan, after a finished one or once it's played" {
@@ -332,16 +292,6 @@ test "only the tiles that were placed are played and judged" {
   expect player.app.record(:handmade(0)) is :unfinished
 }
 
-fn player_with_plan(puzzle: Position, picks: [u8]) -> Player {
-  var player = Player {}
-  player.app.open(:handmade(puzzle))
-  _ = player.press(keys_for(wander(player.app.level.blank_plan(), picks)))
-  player
-}
-
-fn map_and_sidebar(screen: Str) -> Text { screen.lines()[1..15].join("\n") }
-
-type FewPicks = List<u8> where it.size <= 12
 type TurnsAhead = Int where 1 <= it <= 20
 
 test "looking ahead shows and places just what typing each wait would" (
@@ -374,7 +324,7 @@ test "looking ahead shows and places just what typing each wait would" (
     _ = looker.press("u")
   } else {
     expect looker.app.desk.cursor == cursor
-    expect waited.is_finished() or looked_at.lines()[21] == typed_at.lines()[21]
+    expect waited.is_finished() or message(looked_at) == message(typed_at)
   }
 
   expect looker.app.desk.plan.tiles == placed.tiles
@@ -396,19 +346,6 @@ test "the playback stands still in a small terminal, and then goes on" {
   _ = player.watch(20s.ms() / beat.ms())
   expect player.resize(80, 24) == before
   expect player.watch(16).contains("Seeds delivered to Heron.")
-}
-
-// Every kind of screen, and keys that get there with a plan to lose.
-table Showing | keys: Str {
-  list        | "1b1{esc}"
-  number      | "1b1{esc}h4"
-  no_number   | "1b1{esc}h0{enter}"
-  help        | "1b1?"
-  plan        | "1b1{right}"
-  refusal     | "1b2"
-  playback    | "1b1w{enter}"
-  outcome     | "1b1w{enter}{enter}"
-  fastest     | "1w{enter}{enter}s"
 }
 
 data SmallSize { columns: u8, rows: u8 } where columns < 80 or rows < 24
@@ -531,23 +468,11 @@ test "every frame of a playback says whose round it is, even if my tiles are the
   expect player.app.desk.plan.tiles == player.app.level.best.tiles
   expect player.app.screen is :playing(_)
   while player.app.screen is :playing(_) {
-    expect squeezed(screen.lines()[0]) == "First Post {banner} Target: turn 5"
+    expect top_row(screen) == "First Post {banner} Target: turn 5"
     screen = player.watch(1)
   }
 
   expect not screen.contains("Playing")
-}
-
-fn squeezed(row: Str) -> Text { row.words().list().join(" ") }
-
-fn selected_row(screen: Str) -> Text {
-  (_, some(rest)) = screen.cut_text("\n    ► ") else panic("no row is selected in {screen}")
-  squeezed(rest.cut('\n').0[1..])
-}
-
-fn open_title(screen: Str) -> Text {
-  if not screen.contains("Enter play the round") { panic("no puzzle is open in {screen}") }
-  screen.cut_text("  ").0
 }
 
 test "the arrows wrap round twelve rows, and change only a grade's number" {
@@ -810,11 +735,6 @@ test "my own pacing is shown, played and judged, and outlasts watching the faste
   expect keys_for(player.app.desk.plan) == "wbab"
 }
 
-fn plan_row(screen: Str) -> Text {
-  (_, some(rest)) = screen.cut_text("\n@ Plan") else panic("there's no plan in {screen}")
-  rest.cut('\n').0.trim()
-}
-
 test "Ctrl-H takes back a tile, but not from the question or a small terminal" {
   var player = Player {}
   expect plan_row(player.press("1b1{ctrl_h}")) == "A »»» B"
@@ -846,16 +766,6 @@ table Spelling | usual: Str | other: Str {
   linux_end    | end        | "\x1b[4~"
   rxvt_home    | home       | "\x1b[7~"
   rxvt_end     | end        | "\x1b[8~"
-}
-
-type Cover = nothing | question | pause | question_in_pause
-
-fn player_at(showing: Showing, cover: Cover) -> Player {
-  var player = Player {}
-  _ = player.press(showing.keys)
-  if cover is :pause | :question_in_pause { _ = player.resize(79, 24) }
-  if cover is :question | :question_in_pause { _ = player.press("q") }
-  player
 }
 
 test "a key does the same on every screen, whichever bytes are sent for it" {
@@ -913,8 +823,7 @@ test "with 16 colors, no mark is hidden on any kind of screen" {
 // Between them, the nine puzzles have every map, boat color and kind of tile.
 test "with 16 colors, no mark is hidden on any turn of a round, or in its outcome or record" {
   set_time_limit(120s)
-  var player = Player {}
-  _ = player.press("{each(1..=puzzles.size)}")
+  var player = player_in(each(0..puzzles.size))
   start = player.app.level.blank_plan().up_to(each(0, player.app.level.target()))
   plan = fastest_finish(start, 99) else panic("the carrier is stranded")
   _ = player.press(keys_for(plan))
@@ -1021,7 +930,7 @@ test "a walk to where I already am is refused with the turn on which it would st
   var player = Player {}
   _ = player.press(keys)
   desk = copy player.app.desk
-  expect player.press(walk).lines()[21] == refusal and player.app.desk == desk
+  expect message(player.press(walk)) == refusal and player.app.desk == desk
 }
 
 test "a refusal that puts me at a landing names the tile's turn, and the map has me there then" (
