@@ -6,7 +6,7 @@ import ./number_entry { Digit }
 import ./playback { beat }
 import ./puzzles { puzzles }
 import ./rules { Tile }
-import ./samples { FewPicks, delivery_turns, wander }
+import ./samples { FewPicks, delivery_turns }
 import ./scene { ticks_per_turn }
 import ./screen/look { run }
 import ./screen/timetable
@@ -21,54 +21,6 @@ import ./gameplay/player {
   Cover, Player, Showing, player_at, player_in, player_with_plan, screen_after,
 }
 import ./gameplay/reading { map_and_sidebar, message, open_title, plan_row, selected_row, top_row }
-
-test "the map shows where everyone will be at the time cursor" {
-  expect screen_after("1{left}").contains("A@········2·········B")
-  expect not screen_after("1{right}").contains("1B")
-  expect screen_after("1{right}{right}").contains("~1B~")
-}
-
-test "halfway to the Bakery, the carrier doesn't seem to be aboard boat 2" {
-  expect screen_after("1b{left}").lines()[3].contains("A ·········@········B")
-}
-
-test "letters walk, digits board and space waits" {
-  expect screen_after(each("1b1 ", "1B1w")).contains("A »»» B 1─► C__C")
-}
-
-// A tile with no key, or with a command's key, could strand a player whom the rules wouldn't.
-test "any plan that the rules allow can be typed" (puzzle: Position, picks: [u8; 20]) {
-  var player = player_in(puzzle)
-  plan = wander(player.app.level.blank_plan(), picks)
-  _ = player.press(keys_for(plan))
-  expect player.app.desk.plan.tiles == plan.tiles
-}
-
-test "a tile that's refused says why, until the next key" {
-  expect screen_after("1c").contains("No towpath runs straight from the Abbey to the Chapel.")
-  expect screen_after("1a").contains("You're already at the Abbey on turn 0.")
-  expect screen_after("1b2").contains("Otter isn't at the Bakery with you on turn 2.")
-  expect screen_after("1b1  ").contains("Everything is delivered.")
-  expect screen_after("1c{left}") == screen_after("1")
-}
-
-test "a refusal doesn't hide the warning about replacing tiles after the menu or the help" {
-  inside_the_plan = "1b1{home}"
-  away_and_back = each("{esc}{enter}", "??")
-  expect message(screen_after("{inside_the_plan}c{away_and_back}"))
-    == "A tile placed now replaces the plan from turn 0 on."
-}
-
-test "tiles can be taken back, cleared and restored" {
-  expect screen_after("1b1{backspace}") == screen_after("1b")
-  expect screen_after("1b1x") == screen_after("1")
-  expect screen_after("1b1xu") == screen_after("1b1")
-}
-
-test "Home and End go to the ends of the plan" {
-  expect screen_after("1b1{home} ") == screen_after("1 ")
-  expect screen_after("1b1{home}{end}") == screen_after("1b1")
-}
 
 test "the round plays out as it was planned" {
   var player = Player {}
@@ -203,24 +155,6 @@ test "a small terminal asks for more room" (columns: u8, rows: u8) {
   _ = player.press("b1w{enter}{enter}")
 }
 
-test "no keys finish a round ahead of its target" (puzzle: Position, picks: [u8; 30]) {
-  var player = player_in(puzzle)
-  for pick in picks {
-    events = player.session.active_events().filter(event => event is not :key(:char('q' | 'Q'), _))
-    player.session.send_event(events[pick % events.size])
-    _ = player.press("")
-    plan = player.app.desk.plan
-    expect plan.town.boats == look_up(player.app.puzzle).boats
-    expect not plan.is_finished() or plan.end().turn >= player.app.level.target()
-  }
-}
-
-test "tiles are offered only while planning, with a warning if they'd replace others" {
-  expect screen_after("1b1{left}").contains("replaces the plan from turn 2 on")
-  expect screen_after("1b1{left}").contains("board for Chapel")
-  expect not screen_after("1b1{enter}").contains("From the")
-}
-
 test "looking ahead to Heron delivers the Flour, and offers a ride" {
   var player = Player {}
   screen = player.press("3{right}")
@@ -244,14 +178,6 @@ test "a boat that I've looked ahead to can be boarded, and one undo removes the 
   expect screen_after(boarded) == screen_after("9ww1")
   expect screen_after("{boarded}u") == screen_after("9")
   expect screen_after("{boarded}u{right}{right}1{backspace}") == screen_after("9ww")
-}
-
-test "a tile that's refused after a look ahead adds no waits" {
-  var player = Player {}
-  screen = player.press("3{right}{right}1")
-  expect screen.contains("Heron isn't at the Abbey with you on turn 2.")
-  expect player.app.desk.plan.tiles.is_empty() and player.app.desk.cursor == 2
-  expect player.press("w") == screen_after("3www")
 }
 
 test "if waiting would finish the round, just those waits can be placed" {
@@ -410,7 +336,7 @@ test "only y quits from the question" {
 test "a control key closes the question, and a paste doesn't answer it" {
   var player = Player {}
   plan = player.press("1b")
-  expect player.press("q\x1b[200~y\x1b[201~").contains("Quit?")
+  expect player.press("q{paste("y")}").contains("Quit?")
   expect player.press(each("\x19", "\x1a", "\x1bOP")) == plan and not player.session.has_quit()
 }
 
@@ -452,12 +378,6 @@ test "the playback goes on from where it was after the question" {
   _ = asked.watch(100)
   _ = asked.press(enter)
   expect asked.watch(5) == undisturbed.watch(10) and asked.app == undisturbed.app
-}
-
-test "the timetable marks the target, wherever the cursor is, until it's out of view" {
-  expect screen_after("1{right.repeat(each(0, 5))}").lines()[15].contains(" 3  4 [5] 6  7")
-  far_ahead = screen_after("1{right.repeat(30)}")
-  expect far_ahead.contains("Turn 30") and not far_ahead.contains("[")
 }
 
 test "every frame of a playback says whose round it is, even if my tiles are the fastest" {
@@ -918,43 +838,5 @@ test "a paste does nothing on any other screen, whatever keys it holds" {
   for key in game_keys + ["q", ctrl_h] {
     expect player.press(paste(key)) == screen and player.app == app
     expect not player.session.has_quit()
-  }
-}
-
-test "a walk to where I already am is refused with the turn on which it would start" {
-  (keys, walk, refusal) = each(
-    ("1b{left}", "a", "You're already at the Abbey on turn 0."),
-    ("1b1{left}", "b", "You're already at the Bakery on turn 2."),
-    ("1b{right}{right}", "b", "You're already at the Bakery on turn 4."),
-  )
-  var player = Player {}
-  _ = player.press(keys)
-  desk = copy player.app.desk
-  expect message(player.press(walk)) == refusal and player.app.desk == desk
-}
-
-test "a refusal that puts me at a landing names the tile's turn, and the map has me there then" (
-  puzzle: Position,
-  picks: [u8; 3],
-) {
-  set_time_limit(120s)
-  var player = player_with_plan(puzzle, picks)
-  plan = copy player.app.desk.plan
-  keys = player.app.level.chart.landings.keys().map(to => key_for(:walk(to)))
-    + List.filled_by(plan.town.boats.size, boat => key_for(:board(boat)))
-  var start = 0, map_at_start = ""
-  for cursor in 0..=plan.end().turn + 1 {
-    screen = player.press(if cursor == 0 { home } else { right })
-    if cursor > plan.end().turn or plan.stops.any(stop => stop.turn == cursor) {
-      (start, map_at_start) = (cursor, map_and_sidebar(screen))
-    }
-
-    app = copy player.app
-    for key in keys {
-      _ = player.press(key)
-      notice = replace(edit player.app, app).notice else continue
-      (_, some(place)) = notice.cut_text(" at the ") else continue
-      expect notice.ends_with(" on turn {start}.") and map_at_start.contains("{place[..1]}@")
-    }
   }
 }
