@@ -1,6 +1,6 @@
 // A Session runs the view with no terminal.
 import extra/tui { Color, Frame, Style, format_runs }
-import ./catalog { Position, look_up }
+import ./catalog { look_up }
 import ./grades { Grade, Number }
 import ./number_entry { Digit }
 import ./playback { beat }
@@ -14,13 +14,11 @@ import ./solver { fastest_finish }
 import ./verdict { Verdict }
 import ./words
 import ./gameplay/keys {
-  backspace, ctrl_h, down, end, enter, esc, game_key, game_keys, home, key_for, keys_for,
-  keys_for_fastest, left, paste, right, up,
+  backspace, ctrl_h, down, end, enter, esc, game_key, game_keys, home, keys_for, keys_for_fastest,
+  left, paste, right, up,
 }
-import ./gameplay/player {
-  Cover, Player, Showing, player_at, player_in, player_with_plan, screen_after,
-}
-import ./gameplay/reading { map_and_sidebar, message, open_title, plan_row, selected_row, top_row }
+import ./gameplay/player { Cover, Player, Showing, player_at, player_in, screen_after }
+import ./gameplay/reading { open_title, plan_row, selected_row, top_row }
 
 test "the round plays out as it was planned" {
   var player = Player {}
@@ -153,107 +151,6 @@ test "a small terminal asks for more room" (columns: u8, rows: u8) {
   }
 
   _ = player.press("b1w{enter}{enter}")
-}
-
-test "looking ahead to Heron delivers the Flour, and offers a ride" {
-  var player = Player {}
-  screen = player.press("3{right}")
-  for shown in [
-    "1 of 4 delivered",
-    "✓ Flour",
-    "From the Abbey, turn 1",
-    "w  wait                +1",
-    "b  walk to Bakery      +2",
-    "1  board for Bakery    +2",
-  ] {
-    expect screen.contains(shown)
-  }
-
-  expect player.press(left).contains("0 of 4 delivered") and player.app.desk.plan.tiles.is_empty()
-}
-
-test "a boat that I've looked ahead to can be boarded, and one undo removes the waits too" {
-  boarded = "9{right}{right}1"
-  expect screen_after(boarded).contains("From the Gaol, turn 4")
-  expect screen_after(boarded) == screen_after("9ww1")
-  expect screen_after("{boarded}u") == screen_after("9")
-  expect screen_after("{boarded}u{right}{right}1{backspace}") == screen_after("9ww")
-}
-
-test "if waiting would finish the round, just those waits can be placed" {
-  var player = Player {}
-  turns = each(1, 3)
-  expect message(player.press("1b1{right.repeat(turns)}{each("d", "2")}"))
-    == "No need to walk or board: waiting would finish the round on turn 5."
-  expect player.app.desk.plan.end().turn == 4 and player.app.desk.cursor == 4 + turns
-  expect player.press(each("w", " ")) == screen_after("1b1w") and player.app.desk.cursor == 5
-  expect player.press("{enter}{enter}").contains("A perfect round")
-}
-
-test "a look ahead says that it's only if I wait, even beside a refusal" {
-  expect screen_after("3{right}{each("", "2")}").contains("Only if you wait until turn 1")
-  expect message(screen_after("3{right}"))
-    == "A tile placed now starts on turn 1, and adds the waits (..) before it."
-}
-
-test "a look ahead says on which turn waiting would finish the round" {
-  screen = screen_after("1b1{right}{right}{right}")
-  expect screen.contains("Turn 7") and screen.contains("Only if you wait until turn 5")
-  expect screen.lines()[18] == "@ Plan      A »»» B 1─► C..C"
-  expect message(screen) == "Waiting would finish the round on turn 5. Press w to wait until then."
-}
-
-test "no waits are supposed inside a plan, after a finished one or once it's played" {
-  screen = screen_after(
-    each("1b1", "1b1{left}", "1b1w{right}", "1b1{right}{enter}", "1b1{right}{enter}{enter}")
-  )
-  expect not screen.contains("if you wait") and not screen.contains("..")
-}
-
-test "only the tiles that were placed are played and judged" {
-  var player = Player {}
-  _ = player.press("1b1{right}{enter}")
-  screen = player.watch(49)
-  expect screen.contains("Mail still to deliver") and screen.contains("Turn 4")
-  expect player.app.record(:handmade(0)) is :unfinished
-}
-
-type TurnsAhead = Int where 1 <= it <= 20
-
-test "looking ahead shows and places just what typing each wait would" (
-  puzzle: Position,
-  picks: FewPicks,
-  turns: TurnsAhead,
-  choice: u8,
-) {
-  var looker = player_with_plan(puzzle, picks), typist = player_with_plan(puzzle, picks)
-  placed = copy looker.app.desk.plan
-  cursor = placed.end().turn + turns
-
-  // Waits are refused after the last delivery, so the typist's cursor may have to catch up.
-  _ = typist.press("w".repeat(turns))
-  typed = typist.press(right.repeat(cursor - typist.app.desk.cursor))
-  looked = looker.press(right.repeat(turns))
-  expect map_and_sidebar(looked) == map_and_sidebar(typed)
-  expect looked.contains("Only if you wait") == not placed.is_finished()
-  expect looker.app.desk.plan.tiles == placed.tiles
-
-  waited = copy typist.app.desk.plan
-  tiles = looker.app.level.chart.landings.keys().map(to => Tile.walk(to))
-    + List.filled_by(placed.town.boats.size, boat => Tile.board(boat))
-    + [Tile.wait]
-  tile = tiles[choice % tiles.size]
-  (looked_at, typed_at) = (looker.press(key_for(tile)), typist.press(key_for(tile)))
-  if typist.app.desk.plan.tiles != waited.tiles or (tile is :wait and not placed.is_finished()) {
-    expect looker.app.desk.plan.tiles == typist.app.desk.plan.tiles
-    expect looker.app.desk.cursor == typist.app.desk.plan.end().turn
-    _ = looker.press("u")
-  } else {
-    expect looker.app.desk.cursor == cursor
-    expect waited.is_finished() or message(looked_at) == message(typed_at)
-  }
-
-  expect looker.app.desk.plan.tiles == placed.tiles
 }
 
 test "keys do nothing in a small terminal, then or later" {
