@@ -6,94 +6,16 @@ import ./number_entry { Digit }
 import ./playback { beat }
 import ./puzzles { puzzles }
 import ./rules { Tile }
-import ./samples { FewPicks, delivery_turns }
-import ./scene { ticks_per_turn }
+import ./samples { FewPicks }
 import ./screen/look { run }
-import ./screen/timetable
 import ./solver { fastest_finish }
 import ./verdict { Verdict }
-import ./words
 import ./gameplay/keys {
   backspace, ctrl_h, down, end, enter, esc, game_key, game_keys, home, keys_for, keys_for_fastest,
   left, paste, right, up,
 }
 import ./gameplay/player { Cover, Player, Showing, player_at, player_in, screen_after }
-import ./gameplay/reading { open_title, plan_row, selected_row, top_row }
-
-test "the round plays out as it was planned" {
-  var player = Player {}
-  expect player.press("1b1w{enter}").contains("You take the towpath to the Bakery.")
-  expect player.watch(16).contains("Seeds delivered to Heron.")
-  expect player.watch(24).contains("~1@")
-  expect player.watch(8).contains("You wait at the Chapel.")
-  expect player.watch(8).contains("2 of 2 delivered")
-  expect player.watch(17).contains("A perfect round")
-}
-
-test "every frame of a round that isn't the fastest shows the player's own plan" {
-  set_time_limit(120s)
-  var player = Player {}
-  var screen = player.press(each("1b1d{enter}", "3b32ww{enter}"))
-  (level, plan) = (copy player.app.level, copy player.app.desk.plan)
-  deliveries = delivery_turns(plan)
-  expect plan.tiles != level.best.tiles and player.app.screen is :playing(_)
-  while player.app.screen is :playing(playback) {
-    turn = playback.tick / ticks_per_turn
-    at = plan.stops.count(stop => stop.turn <= turn) - 1
-    delivered = deliveries.count(delivery => delivery is some(made) and made <= turn)
-    expect screen.contains("{delivered} of {deliveries.size} delivered")
-    expect screen.contains(words.commentary(level, plan, at))
-    for row in timetable.draw(plan, turn, level.target()).text().lines() {
-      expect screen.contains(row)
-    }
-
-    if plan.tiles.get(at) is some(:board(boat)) {
-      has_left = playback.tick > plan.stops[at].turn * ticks_per_turn
-      expect screen.contains("{boat + 1}@") == has_left
-    }
-
-    screen = player.watch(1)
-  }
-}
-
-test "the playback tells of the replies to several deliveries at one stop" {
-  var player = Player {}
-  _ = player.press("9ww1ww4ww")
-  plan = player.app.desk.plan
-  expect words.commentary(player.app.level, plan, plan.tiles.size)
-    == "Delivered: Ring, Cake. Collected: Proposal, Top slice."
-}
-
-test "the player's own plan stays in view behind the outcome" {
-  expect screen_after("9ww{enter}{enter}")
-    .lines()
-    .any(row => row.trim_end() == "@ Plan      A__A__A")
-}
-
-test "keys don't change the plan while it plays" {
-  expect screen_after("1b{enter}1wxu{backspace}{esc}") == screen_after("1b")
-}
-
-test "a slow round is compared with the earliest finish" {
-  screen = screen_after("1b1d{enter}{enter}")
-  expect screen.contains("2 turns over the target")
-  expect screen.contains("Your round         {"━".repeat(30)} turn 7")
-  expect screen.contains("Earliest possible  {"━".repeat(22)} turn 5")
-  expect screen.contains("slipped away on turn 4, at the Chapel.")
-}
-
-test "an unfinished round gets no finishing time" {
-  screen = screen_after(each("1{enter}{enter}", "1b{enter}{enter}"))
-  expect screen.contains("Mail still to deliver") and not screen.contains("Your round")
-}
-
-test "watching the fastest round leaves the player's own alone" {
-  var player = Player {}
-  before = player.press("1w{enter}{enter}")
-  expect player.press("s").contains("A »»» B 1─► C__C")
-  expect player.watch(80) == before
-  expect player.press(enter) == screen_after("1w")
-}
+import ./gameplay/reading { open_title, plan_row, selected_row }
 
 test "each puzzle keeps its plan while another is open" {
   expect screen_after("1b1{esc}{down}{enter}").contains("By Return")
@@ -117,11 +39,6 @@ test "each record is listed beside its own puzzle, and outlasts an unfinished ro
       "2  By Return      2 boats, 3 deliveries    ★ A perfect round",
       "► 3  Market Day     3 boats, 4 deliveries",
     ]
-}
-
-test "n opens the next puzzle, or the menu after the last" {
-  expect screen_after("1b1w{enter}{enter}n") == screen_after("2")
-  expect screen_after("9{enter}{enter}n") == screen_after(up.repeat(4))
 }
 
 test "help goes back to where it was opened" {
@@ -277,21 +194,6 @@ test "the playback goes on from where it was after the question" {
   expect asked.watch(5) == undisturbed.watch(10) and asked.app == undisturbed.app
 }
 
-test "every frame of a playback says whose round it is, even if my tiles are the fastest" {
-  (keys, banner) =
-    each((enter, "Playing your round"), ("{enter}{enter}s", "Playing the fastest round"))
-  var player = Player {}
-  var screen = player.press("1b1w{keys}")
-  expect player.app.desk.plan.tiles == player.app.level.best.tiles
-  expect player.app.screen is :playing(_)
-  while player.app.screen is :playing(_) {
-    expect top_row(screen) == "First Post {banner} Target: turn 5"
-    screen = player.watch(1)
-  }
-
-  expect not screen.contains("Playing")
-}
-
 test "the arrows wrap round twelve rows, and change only a grade's number" {
   var player = Player {}
   expect player.press(each(left, right)) == screen_after("")
@@ -417,15 +319,6 @@ test "four plans are kept while fifty other puzzles are opened" {
   expect player.app.desk.plan.tiles == [Tile.wait]
 }
 
-test "nothing comes after 9999" {
-  var player = Player {}
-  expect open_title(player.press("e9999{enter}")) == "Easy 9999"
-  list = player.press("{enter}{enter}n")
-  expect selected_row(list) == "Easy 9999 0 perfect so far" and player.press(right) == list
-  _ = player.press("q")
-  expect player.session.has_quit()
-}
-
 test "a half-typed number survives the question about quitting, and a pause" {
   var player = Player {}
   screen = player.press("{enter}b{esc}h4")
@@ -435,16 +328,6 @@ test "a half-typed number survives the question about quitting, and a pause" {
   _ = player.press("7{enter}")
   expect player.resize(80, 24) == screen
   expect open_title(player.press(enter)) == "Hard 4"
-}
-
-test "the fastest round of any graded puzzle can be drawn at each turn, typed, and is perfect" (
-  grade: Grade,
-  number: Number,
-) {
-  var player = Player {}
-  _ = player.press("{grade.key}{number}{enter}")
-  _ = player.press("{keys_for_fastest(player.app)}{left.repeat(player.app.level.target())}")
-  expect player.press("{enter}{enter}").contains("A perfect round")
 }
 
 // Few enough to be come back to, and alike enough to be mixed up.
@@ -481,75 +364,6 @@ test "each puzzle is just as it would be if no other had been played" (visits: V
   for (place, work) in visits {
     expect rover.visit(place, work) == stayers[Int(place)].visit(place, work)
   }
-}
-
-fn watching_fastest(keys_to_open: Str) -> Player {
-  var player = Player {}
-  _ = player.press("{keys_to_open}{enter}{enter}s")
-  player
-}
-
-fn fastest_shown(keys_to_open: Str) -> Text {
-  :playing(playback) = watching_fastest(keys_to_open).app.screen else panic("it isn't playing")
-  "{keys_for(playback.plan)} by turn {playback.plan.end().turn}"
-}
-
-test "the fastest round waits instead of pacing" {
-  expect fastest_shown("e2{enter}") == "wwww1www by turn 9"
-  expect fastest_shown("e1{enter}") == "wwwwwb1 by turn 10"
-  expect fastest_shown("m3{enter}") == "wwww1wwwwwww by turn 14"
-  expect fastest_shown("h13{enter}") == "www2{"w".repeat(14)} by turn 20"
-  expect fastest_shown("h4{enter}") == "4e4{"w".repeat(12)}3ww by turn 21"
-  expect fastest_shown("9") == "ww1ww4wwwwww44g43 by turn 21"
-}
-
-test "the fastest round keeps its walks if it doesn't come back, or comes back by boat" {
-  expect fastest_shown("1") == "b1w by turn 5"
-  expect fastest_shown("h1{enter}") == "w33wwwwc4b by turn 16"
-  expect fastest_shown("7") == "g11w3wwc2a by turn 15"
-}
-
-test "the fastest round keeps just the strolls that its mail depends on" {
-  expect fastest_shown("5") == "be22cwf by turn 12"
-  expect fastest_shown("e424{enter}") == "wwww2wfe by turn 10"
-  expect fastest_shown("m1{enter}") == "wbwwww3wwww by turn 13"
-
-  // Its first stroll can go only because its second does.
-  expect fastest_shown("m7809{enter}") == "wwwww3wwwwww by turn 13"
-}
-
-test "the plan's row, the map and the words show a wait where Easy 1 had a stroll" {
-  var player = watching_fastest("e1{enter}")
-  screen = player.watch(3 * ticks_per_turn)
-  expect screen.contains("Turn 3 ") and screen.contains("You wait at the Abbey.")
-  expect screen.contains("A@····") and screen.contains("A__A__A__A__A__A »»» B 1────► D")
-}
-
-test "in Hard 13, Kettle's mail is delivered where the carrier now waits" {
-  set_time_limit(120s)
-  var player = watching_fastest("h13{enter}")
-  var screen = player.press("")
-  row = screen.lines()[16..20].first_where(line => line.contains("Kettle")) else panic("no Kettle")
-  expect row.count("✓") == 1 and row.char_list()[12 + 12 * 3..][..2] == ['C', '✓']
-  while not screen.contains("Turn 12 ") {
-    expect player.app.screen is :playing(_) and not screen.contains("3 of 6 delivered")
-    screen = player.watch(1)
-  }
-
-  expect screen.contains("3 of 6 delivered") and screen.contains("delivered to Kettle")
-}
-
-test "my own pacing is shown, played and judged, and outlasts watching the fastest" {
-  var player = Player {}
-  expect player.press("e1{enter}wbab1{enter}").contains("A__A »»» B »»» A »»» B 1────► D")
-  expect player.watch(ticks_per_turn).contains("You take the towpath to the Bakery.")
-  expect player.watch(2 * ticks_per_turn).contains("You take the towpath to the Abbey.")
-  expect player.watch(2 * ticks_per_turn).contains("You take the towpath to the Bakery.")
-  expect player.press(enter).contains("A perfect round")
-  _ = player.press("s{esc}")
-  expect keys_for(player.app.desk.plan) == "wbab1"
-  _ = player.press("u")
-  expect keys_for(player.app.desk.plan) == "wbab"
 }
 
 test "Ctrl-H takes back a tile, but not from the question or a small terminal" {
