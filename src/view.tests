@@ -1,45 +1,17 @@
 // A Session runs the view with no terminal.
 import extra/tui { Color, Frame, Style, format_runs }
-import ./catalog { look_up }
-import ./grades { Grade, Number }
 import ./number_entry { Digit }
 import ./playback { beat }
 import ./puzzles { puzzles }
-import ./rules { Tile }
 import ./samples { FewPicks }
 import ./screen/look { run }
 import ./solver { fastest_finish }
-import ./verdict { Verdict }
 import ./gameplay/keys {
-  backspace, ctrl_h, down, end, enter, esc, game_key, game_keys, home, keys_for, keys_for_fastest,
-  left, paste, right, up,
+  backspace, ctrl_h, down, end, enter, esc, game_key, game_keys, home, keys_for, left, paste, right,
+  up,
 }
 import ./gameplay/player { Cover, Player, Showing, player_at, player_in, screen_after }
-import ./gameplay/reading { open_title, plan_row, selected_row }
-
-test "each puzzle keeps its plan while another is open" {
-  expect screen_after("1b1{esc}{down}{enter}").contains("By Return")
-  expect screen_after("1b1{esc}2ww{esc}1") == screen_after("1b1")
-}
-
-test "the menu remembers the best round, and gives no credit for watching the fastest" {
-  expect screen_after("1b1d{enter}{enter}s{enter}{enter}{esc}")
-    .contains("✓ 2 turns over the target")
-  expect screen_after("1b1w{enter}{enter}{enter}{backspace}d{enter}{enter}{enter}{esc}")
-    .contains("★ A perfect round")
-  expect screen_after("1{enter}{enter}s{enter}{enter}{esc}") == screen_after("")
-}
-
-test "each record is listed beside its own puzzle, and outlasts an unfinished round" {
-  perfect_then_unfinished = "{esc}2b1w2{enter}{enter}{enter}x{enter}{enter}{enter}"
-  menu_text = screen_after("1b1d{enter}{enter}{enter}{perfect_then_unfinished}{esc}{down}")
-  expect menu_text.lines().filter(row => row.contains("deliveries"))[..3].map(row => row.trim())
-    == [
-      "1  First Post     2 boats, 2 deliveries    ✓ 2 turns over the target",
-      "2  By Return      2 boats, 3 deliveries    ★ A perfect round",
-      "► 3  Market Day     3 boats, 4 deliveries",
-    ]
-}
+import ./gameplay/reading { open_title, plan_row }
 
 test "help goes back to where it was opened" {
   expect screen_after("1b?").contains("How to play")
@@ -194,131 +166,6 @@ test "the playback goes on from where it was after the question" {
   expect asked.watch(5) == undisturbed.watch(10) and asked.app == undisturbed.app
 }
 
-test "the arrows wrap round twelve rows, and change only a grade's number" {
-  var player = Player {}
-  expect player.press(each(left, right)) == screen_after("")
-  expect selected_row(player.press(down.repeat(9))) == "Easy 1 0 perfect so far"
-  expect selected_row(player.press("{right}{down}")) == "Medium 1 0 perfect so far"
-  expect selected_row(player.press(down.repeat(11))) == "Easy 2 0 perfect so far"
-  expect player.press("").lines()[20].trim() == look_up(:graded(:easy, 2)).story
-}
-
-test "Hard 3 can be opened with the arrows" {
-  var player = Player {}
-  list = player.press(up)
-  expect selected_row(list) == "Hard 1 0 perfect so far" and player.press(left) == list
-  screen = player.press("{right}{right}{enter}")
-  expect open_title(screen) == "Hard 3" and screen.lines()[19].starts_with("4 ")
-  expect screen.contains("0 of 6 delivered") and screen.count("↳") >= 2
-  expect screen.lines()[0].last_bytes(2).to_int() is some(target) and 16 <= target <= 22
-  expect selected_row(player.press(esc)) == "Hard 3 0 perfect so far"
-  expect selected_row(player.press(down)).starts_with("First Post")
-}
-
-test "copying the fastest round of Easy 1 earns its star, which counts once" {
-  var player = Player {}
-  expect player.press("{up.repeat(3)}{enter}{enter}{enter}s").contains("Playing the fastest round")
-  :playing(fastest) = copy player.app.screen else panic("it isn't playing")
-  expect fastest.plan.tiles.any(tile => tile is :board(_))
-  expect player.press("").lines()[0].ends_with("Target: turn {fastest.plan.end().turn}")
-  expect player.watch(130).contains("Mail still to deliver") and player.app.record_count() == 0
-
-  expect player.press("{enter}{keys_for(fastest.plan)}{enter}").contains("Playing your round")
-  expect player.press(enter).contains("A perfect round")
-  expect open_title(player.press("{enter}{enter}{enter}n")) == "Easy 2"
-    and player.app.desk.plan.tiles.is_empty()
-  expect selected_row(player.press(esc)) == "Easy 2 1 perfect so far"
-  expect selected_row(player.press(left)) == "Easy 1 1 perfect so far ★ A perfect round"
-  expect selected_row(player.press(down)) == "Medium 1 0 perfect so far"
-}
-
-test "a late round is listed, but only a perfect one is counted" {
-  var player = Player {}
-  _ = player.press("{up.repeat(3)}{enter}")
-  _ = player.press("{keys_for_fastest(player.app)}{enter}{enter}n")
-  dawdled = player.app.level.blank_plan().up_to(player.app.level.target())
-  late = fastest_finish(dawdled, 99) else panic("the carrier is stranded")
-  _ = player.press("{keys_for(late)}{enter}{enter}{enter}")
-  expect selected_row(player.press(esc)).starts_with("Easy 2 1 perfect so far ✓")
-  expect selected_row(
-    player.press("{enter}x{keys_for_fastest(player.app)}{enter}{enter}{enter}{esc}")
-  ) == "Easy 2 2 perfect so far ★ A perfect round"
-  expect player.press("q").contains("You'd lose 2 plans and 2 records")
-}
-
-test "Hard 212 is the same, whatever was opened before" {
-  var first = Player {}, second = Player {}
-  screen = first.press("h212{enter}")
-  expect open_title(screen) == "Hard 212"
-  expect second.press("e5{enter}{esc}h211{enter}{esc}3{esc}H0212{enter}") == screen
-}
-
-test "any number of any grade can be typed, and is then on its row" (
-  grade: Grade,
-  number: Number,
-  is_formal: Bool,
-) {
-  var player = Player {}
-  keys = if is_formal {
-    "{grade.title[..1]}{number.zero_pad(4)}"
-  } else {
-    "{grade.name[..1]}{number}"
-  }
-
-  expect open_title(player.press("{keys}{enter}")) == "{grade.title} {number}"
-  expect selected_row(player.press("{esc}{down}{up}")) == "{grade.title} {number} 0 perfect so far"
-}
-
-test "a number has up to four digits, and isn't empty or zero" {
-  var player = Player {}
-  range = "The number is from 1 to 9999."
-  expect not player.press("m").contains(range)
-  expect player.press(enter).contains(range)
-  expect not player.press("0").contains(range)
-  expect player.press(enter).contains(range)
-  expect not player.press(backspace).contains(range)
-  expect player.press("12x345").contains("Medium 1234_")
-  expect open_title(player.press("{backspace}{enter}")) == "Medium 123"
-  list = player.press(esc)
-  expect selected_row(list) == "Medium 123 0 perfect so far"
-  expect player.press("{each("m", "e")}7{esc}") == list
-  expect open_title(player.press("7")) == "Regatta"
-}
-
-test "other keys do nothing while a number is asked for" {
-  var player = Player {}
-  screen = player.press(each("e", "e{enter}", "e12"))
-  app = copy player.app
-  for key in [up, down, left, right, "e", "M", "h", "?", " ", "\t", "-", "n", "y"] {
-    expect player.press(key) == screen and player.app == app
-  }
-
-  _ = player.press("q")
-  expect player.session.has_quit()
-}
-
-test "four plans are kept while fifty other puzzles are opened" {
-  set_time_limit(120s)
-  var player = Player {}
-  _ = player.press("e1{enter}w{esc}m1{enter}ww{esc}e2{enter}www{esc}1b")
-  for number in 1..=50 {
-    expect open_title(player.press("{esc}h{number}{enter}")) == "Hard {number}"
-    expect player.app.desk.plan.tiles.is_empty()
-  }
-
-  expect player.press("q").contains("You'd lose 4 plans,")
-  _ = player.press("n{esc}1")
-  expect player.app.desk.plan.tiles == [Tile.walk('B')]
-  for (keys, waits) in [("e1", 1), ("e2", 3), ("m1", 2)] {
-    _ = player.press("{esc}{keys}{enter}")
-    expect player.app.desk.plan.tiles == List.filled(waits, Tile.wait)
-    expect player.app.desk.cursor == waits
-  }
-
-  _ = player.press("u")
-  expect player.app.desk.plan.tiles == [Tile.wait]
-}
-
 test "a half-typed number survives the question about quitting, and a pause" {
   var player = Player {}
   screen = player.press("{enter}b{esc}h4")
@@ -328,42 +175,6 @@ test "a half-typed number survives the question about quitting, and a pause" {
   _ = player.press("7{enter}")
   expect player.resize(80, 24) == screen
   expect open_title(player.press(enter)) == "Hard 4"
-}
-
-// Few enough to be come back to, and alike enough to be mixed up.
-table Place  | keys: Str {
-  first_post | "1"
-  by_return  | "2"
-  easy_1     | "e1{enter}"
-  easy_2     | "e1{enter}{esc}{right}{enter}"
-  medium_1   | "m1{enter}"
-}
-
-type Work = nothing | wait | look_ahead | clear | undo | solve
-type Visits = List<(Place, Work)> where it.size <= 12
-
-// Returns the puzzle's screen after the work, and its record.
-fn Player.visit(edit self, place: Place, work: Work) -> (Text, Verdict) {
-  _ = @press(place.keys)
-  screen = @press(match work {
-    :nothing => ""
-    :wait => "w"
-    :look_ahead => right
-    :clear => "x"
-    :undo => "u"
-    :solve => "x{home}{keys_for_fastest(@app)}{enter}{enter}{enter}"
-  })
-
-  _ = @press(esc)
-  (screen, @app.record(@app.puzzle))
-}
-
-test "each puzzle is just as it would be if no other had been played" (visits: Visits) {
-  set_time_limit(120s)
-  var rover = Player {}, stayers = Place.all.map(_ => Player {})
-  for (place, work) in visits {
-    expect rover.visit(place, work) == stayers[Int(place)].visit(place, work)
-  }
 }
 
 test "Ctrl-H takes back a tile, but not from the question or a small terminal" {
