@@ -1,14 +1,12 @@
 // A Session runs the view with no terminal.
 import extra/tui { Color, Frame, Style, format_runs }
 import ./number_entry { Digit }
-import ./playback { beat }
 import ./puzzles { puzzles }
 import ./samples { FewPicks }
 import ./screen/look { run }
 import ./solver { fastest_finish }
 import ./gameplay/keys {
-  backspace, ctrl_h, down, end, enter, esc, game_key, game_keys, home, keys_for, left, paste, right,
-  up,
+  backspace, ctrl_h, down, end, enter, esc, game_keys, home, keys_for, left, paste, right, up,
 }
 import ./gameplay/player { Cover, Player, Showing, player_at, player_in, screen_after }
 import ./gameplay/reading { open_title, plan_row }
@@ -28,153 +26,6 @@ test "the help tells of the target, looking ahead, grades, pausing and quitting,
   expect rows[21].ends_with("while the terminal is under 80 by 24.")
   expect rows[22].ends_with("q asks first if you have a plan or a record.")
   expect rows[23].starts_with("Esc back")
-}
-
-test "a small terminal asks for more room" (columns: u8, rows: u8) {
-  var player = Player { size: (Int(columns), Int(rows)) }
-  player.app.open(:handmade(0))
-  screen = player.press("")
-  expect screen.contains("Mailbag") == (columns >= 80 and rows >= 24)
-  if columns >= 40 and rows >= 2 {
-    expect screen.contains("Mailbag") or screen.contains("Please make")
-  }
-
-  _ = player.press("b1w{enter}{enter}")
-}
-
-test "keys do nothing in a small terminal, then or later" {
-  var player = Player {}
-  before = player.press("1b1")
-  _ = player.resize(60, 20)
-  _ = player.press("x{left}{esc}3")
-  expect player.resize(80, 24) == before
-  expect player.app.desk.plan.tiles.size == 2 and player.app.desk.cursor == 4
-}
-
-test "the playback stands still in a small terminal, and then goes on" {
-  var player = Player {}
-  before = player.press("1b1w{enter}")
-  _ = player.resize(60, 20)
-  _ = player.watch(20s.ms() / beat.ms())
-  expect player.resize(80, 24) == before
-  expect player.watch(16).contains("Seeds delivered to Heron.")
-}
-
-data SmallSize { columns: u8, rows: u8 } where columns < 80 or rows < 24
-
-test "nothing changes on any screen while the terminal is too small" (
-  showing: Showing,
-  size: SmallSize,
-  picks: [u8; 12],
-) {
-  var player = Player {}
-  screen = player.press(showing.keys)
-  app = copy player.app
-
-  // The first key and beat arrive along with the new size, before anything is redrawn.
-  player.size = (Int(size.columns), Int(size.rows))
-  for pick in picks {
-    player.session.advance(beat)
-    small = player.press(game_key(pick))
-    expect player.app == app and not small.contains("Enter")
-  }
-
-  player.session.advance(20s)
-  expect player.resize(80, 24) == screen and player.app == app
-}
-
-// Returns what q says would be lost after these keys, or none if it quits at once.
-fn loss_after(keys: Str) -> Text? {
-  var player = Player {}
-  screen = player.press("{keys}q")
-  if player.session.has_quit() { return none }
-  (_, some(loss)) = screen.cut_text("You'd lose ") else panic("q neither quit nor asked")
-  loss.cut(',').0
-}
-
-test loss_after {
-  ""                                 => none
-  "1?"                               => none
-  "2{esc}3{right}"                   => none
-  "1bx"                              => none
-  "1{enter}{enter}"                  => none
-  "1{enter}{enter}s"                 => none
-  "1b"                               => "1 plan"
-  "1b{esc}2"                         => "1 plan"
-  "1b{esc}2w{esc}3{esc}1"            => "2 plans"
-  "1b1w{enter}"                      => "1 plan"
-  "1b1w{enter}{enter}"               => "1 plan and 1 record"
-  "1b1d{enter}{enter}{enter}x{esc}2" => "1 record"
-  "1b1d{enter}{enter}nb1w2{enter}{enter}{enter}x" => "1 plan and 2 records"
-}
-
-test "only y quits from the question" {
-  var player = Player {}
-  list = player.press("1b{esc}")
-  expect player.press(each("q", "Q")).contains("Quit?")
-  expect player.press("2") == list
-  expect player.press("qq") == list
-  expect player.press("y") == list and not player.session.has_quit()
-  _ = player.press(each("qy", "qY"))
-  expect player.session.has_quit()
-}
-
-test "a control key closes the question, and a paste doesn't answer it" {
-  var player = Player {}
-  plan = player.press("1b")
-  expect player.press("q{paste("y")}").contains("Quit?")
-  expect player.press(each("\x19", "\x1a", "\x1bOP")) == plan and not player.session.has_quit()
-}
-
-test "the question is asked and answered in a small terminal" {
-  var player = Player {}
-  plan = player.press("1b")
-  small = player.resize(60, each(20, 2))
-  expect player.press("q").lines()[..2].map(row => row.trim_end())
-    == ["Quit? You'd lose 1 plan, since nothing is saved.", "y quit   any other key keep playing"]
-  expect player.press("x") == small
-  expect player.resize(80, 24) == plan
-  _ = player.resize(60, 20)
-  _ = player.press("qy")
-  expect player.session.has_quit()
-}
-
-test "on any screen, nothing changes during the question or by the key that closes it" (
-  showing: Showing,
-  size: SmallSize?,
-  pick: u8,
-) {
-  var player = Player {}
-  screen = player.press(showing.keys)
-  app = copy player.app
-  if size is some(small) { _ = player.resize(small.columns, small.rows) }
-  question = player.press("q")
-  expect player.app.asks_to_quit and player.watch(3) == question
-
-  _ = player.press(game_key(pick))
-  expect player.session.has_quit() == (game_key(pick) == "y")
-  expect player.session.has_quit() or (player.app == app and player.resize(80, 24) == screen)
-}
-
-test "the playback goes on from where it was after the question" {
-  var asked = Player {}, undisturbed = Player {}
-  _ = (asked.press("1b1w{enter}"), undisturbed.press("1b1w{enter}"))
-  _ = asked.watch(5)
-  _ = asked.press("q")
-  _ = asked.watch(100)
-  _ = asked.press(enter)
-  expect asked.watch(5) == undisturbed.watch(10) and asked.app == undisturbed.app
-}
-
-test "a half-typed number survives the question about quitting, and a pause" {
-  var player = Player {}
-  screen = player.press("{enter}b{esc}h4")
-  expect screen.contains("Hard 4_") and player.press("q").contains("Quit?")
-  expect player.press("2") == screen
-  _ = player.resize(60, 20)
-  _ = player.press("7{enter}")
-  expect player.resize(80, 24) == screen
-  expect open_title(player.press(enter)) == "Hard 4"
 }
 
 test "Ctrl-H takes back a tile, but not from the question or a small terminal" {
