@@ -1,27 +1,10 @@
-// A Session runs the view with no terminal.
+// Every mark can be seen on a terminal with 16 colors.
 import extra/tui { Color, Frame, Style, format_runs }
-import ./puzzles { puzzles }
-import ./screen/look { run }
-import ./solver { fastest_finish }
-import ./gameplay/keys { enter, esc, home, keys_for, right }
-import ./gameplay/player { Cover, Player, Showing, player_at, player_in, screen_after }
-
-test "help goes back to where it was opened" {
-  expect screen_after("1b?").contains("How to play")
-  expect screen_after("1b?1{esc}") == screen_after("1b")
-  expect screen_after("??") == screen_after("")
-}
-
-test "the help tells of the target, looking ahead, grades, pausing and quitting, above its keys" {
-  rows = screen_after("1?").lines()
-  expect rows[3].ends_with("brackets on the timetable, as in [5].")
-  expect rows[17].ends_with("you see how things would be if you waited (..), and")
-  expect rows[19].ends_with("puzzles numbered 1 to 9999.")
-  expect rows[20].ends_with("e, m or h asks for one.")
-  expect rows[21].ends_with("while the terminal is under 80 by 24.")
-  expect rows[22].ends_with("q asks first if you have a plan or a record.")
-  expect rows[23].starts_with("Esc back")
-}
+import /src/puzzles { puzzles }
+import /src/screen/look { run }
+import /src/solver { fastest_finish }
+import ./keys { enter, esc, home, keys_for, right }
+import ./player { Cover, Player, Showing, player_at, player_in }
 
 // The number of one of the 16 colors, of which 8 to 15 are bright.
 fn color_number(color: Color, usual: Int) -> Int {
