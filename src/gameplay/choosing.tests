@@ -3,7 +3,7 @@ import /src/catalog { look_up }
 import /src/grades { Grade, Number }
 import ./keys { backspace, down, enter, esc, left, right, up }
 import ./player { Player, screen_after }
-import ./reading { open_title, selected_row }
+import ./reading { open_title, selected_row, top_row }
 
 test "the arrows wrap round twelve rows, and change only a grade's number" {
   var player = Player {}
@@ -21,7 +21,7 @@ test "Hard 3 can be opened with the arrows" {
   screen = player.press("{right}{right}{enter}")
   expect open_title(screen) == "Hard 3" and screen.lines()[19].starts_with("4 ")
   expect screen.contains("0 of 6 delivered") and screen.count("↳") >= 2
-  expect screen.lines()[0].last_bytes(2).to_int() is some(target) and 16 <= target <= 22
+  expect top_row(screen).last_bytes(2).to_int() is some(target) and 16 <= target <= 22
   expect selected_row(player.press(esc)) == "Hard 3 0 perfect so far"
   expect selected_row(player.press(down)).starts_with("First Post")
 }
@@ -75,4 +75,15 @@ test "other keys do nothing while a number is asked for" {
 
   _ = player.press("q")
   expect player.session.has_quit()
+}
+
+test "a key that doesn't change a refused number leaves the range showing" {
+  range = "The number is from 1 to 9999."
+  expect screen_after("e{enter}{backspace}").contains(range)
+
+  var player = Player {}
+  screen = player.press("m00007{enter}")
+  expect screen.contains("Medium 0000_") and screen.contains(range)
+  expect player.press("7") == screen
+  expect open_title(player.press("{backspace}7{enter}")) == "Medium 7"
 }

@@ -1,6 +1,6 @@
 // The page of rules.
-import ./keys { esc }
-import ./player { screen_after }
+import ./keys { end, enter, esc, right }
+import ./player { Player, screen_after }
 
 test "help goes back to where it was opened" {
   expect screen_after("1b?").contains("How to play")
@@ -17,4 +17,11 @@ test "the help tells of the target, looking ahead, grades, pausing and quitting,
   expect rows[21].ends_with("while the terminal is under 80 by 24.")
   expect rows[22].ends_with("q asks first if you have a plan or a record.")
   expect rows[23].starts_with("Esc back")
+}
+
+test "Enter closes the help without playing the round" {
+  var player = Player {}
+  plan = player.press("1b1{right}{right}{end}")
+  expect player.press("?").contains("How to play")
+  expect player.press(enter) == plan
 }

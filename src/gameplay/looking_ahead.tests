@@ -2,9 +2,9 @@
 import /src/catalog { Position }
 import /src/rules { Tile }
 import /src/samples { FewPicks }
-import ./keys { backspace, enter, key_for, left, right }
+import ./keys { backspace, end, enter, key_for, left, right }
 import ./player { Player, player_with_plan, screen_after }
-import ./reading { map_and_sidebar, message }
+import ./reading { map_and_sidebar, message, plan_row, top_row }
 
 type TurnsAhead = Int where 1 <= it <= 20
 
@@ -105,4 +105,18 @@ test "looking ahead shows and places just what typing each wait would" (
   }
 
   expect looker.app.desk.plan.tiles == placed.tiles
+}
+
+test "with no tiles placed, clearing, taking back and undoing leave a look ahead alone" {
+  var player = Player {}
+  screen = player.press("1{right}{right}x{backspace}u")
+  expect plan_row(screen) == "A..A..A" and player.app.desk.cursor == 2
+  expect top_row(screen) == "First Post Only if you wait until turn 2 Target: turn 5"
+}
+
+test "End comes back from a look ahead" {
+  var player = Player {}
+  screen = player.press("1b1{right}{right}{end}")
+  expect plan_row(screen) == "A »»» B 1─► C" and player.app.desk.cursor == 4
+  expect top_row(screen) == "First Post Target: turn 5"
 }

@@ -2,7 +2,8 @@
 import /src/catalog { Position, look_up }
 import /src/samples { wander }
 import ./keys { backspace, end, enter, home, keys_for, left, right }
-import ./player { player_in, screen_after }
+import ./player { Player, player_in, screen_after }
+import ./reading { plan_row }
 
 test "letters walk, digits board and space waits" {
   expect screen_after(each("1b1 ", "1B1w")).contains("A »»» B 1─► C__C")
@@ -59,4 +60,16 @@ test "no keys finish a round ahead of its target" (puzzle: Position, picks: [u8;
     expect plan.town.boats == look_up(player.app.puzzle).boats
     expect not plan.is_finished() or plan.end().turn >= player.app.level.target()
   }
+}
+
+test "clearing an empty plan, or taking back from one, adds nothing to undo" {
+  var player = Player {}
+  expect plan_row(player.press("1bxx{backspace}u")) == "A »»» B" and player.app.desk.cursor == 2
+}
+
+test "a larger terminal has the same text, in its middle" {
+  var player = Player { size: (101, 31) }
+  indented =
+    screen_after("1b1").lines().map(row => if row == "" { "" } else { " ".repeat(10) + row })
+  expect player.press("1b1").trim_end() == "\n\n\n{indented.join("\n")}"
 }

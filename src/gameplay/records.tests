@@ -2,7 +2,7 @@
 import /src/solver { fastest_finish }
 import ./keys { backspace, down, enter, esc, keys_for, keys_for_fastest, left, up }
 import ./player { Player, screen_after }
-import ./reading { open_title, selected_row }
+import ./reading { open_title, selected_row, top_row }
 
 test "the menu remembers the best round, and gives no credit for watching the fastest" {
   expect screen_after("1b1d{enter}{enter}s{enter}{enter}{esc}")
@@ -28,7 +28,7 @@ test "copying the fastest round of Easy 1 earns its star, which counts once" {
   expect player.press("{up.repeat(3)}{enter}{enter}{enter}s").contains("Playing the fastest round")
   :playing(fastest) = copy player.app.screen else panic("it isn't playing")
   expect fastest.plan.tiles.any(tile => tile is :board(_))
-  expect player.press("").lines()[0].ends_with("Target: turn {fastest.plan.end().turn}")
+  expect top_row(player.press("")).ends_with("Target: turn {fastest.plan.end().turn}")
   expect player.watch(130).contains("Mail still to deliver") and player.app.record_count() == 0
 
   expect player.press("{enter}{keys_for(fastest.plan)}{enter}").contains("Playing your round")
@@ -52,4 +52,24 @@ test "a late round is listed, but only a perfect one is counted" {
     player.press("{enter}x{keys_for_fastest(player.app)}{enter}{enter}{enter}{esc}")
   ) == "Easy 2 2 perfect so far ★ A perfect round"
   expect player.press("q").contains("You'd lose 2 plans and 2 records")
+}
+
+test "leaving the playback before its end earns no record" {
+  var player = Player {}
+  plan = player.press("1b1w")
+  _ = player.press(enter)
+  expect player.watch(each(0, 60)).contains("Playing your round")
+  expect player.press(esc) == plan
+  expect selected_row(player.press(esc)) == "First Post 2 boats, 2 deliveries"
+  expect player.press("q").contains("You'd lose 1 plan, since nothing is saved.")
+}
+
+test "of two late rounds, the sooner is the record" {
+  var player = Player {}
+  slow = "b{"w".repeat(9)}1ww"
+  expect player.press("1{slow}").contains("All delivered on turn 15")
+  for (keys, turns) in [("", 10), ("1xb1d", 2), ("1x{slow}", 2)] {
+    expect selected_row(player.press("{keys}{enter}{enter}{esc}{esc}"))
+      == "First Post 2 boats, 2 deliveries ✓ {turns} turns over the target"
+  }
 }

@@ -64,3 +64,11 @@ test "a refusal that puts me at a landing names the tile's turn, and the map has
     }
   }
 }
+
+test "keys that name no landing or boat leave a refusal and the plan as they are" {
+  var player = Player {}
+  refused = player.press("1c")
+  expect message(refused) == "No towpath runs straight from the Abbey to the Chapel."
+  for key in ["z", "3", "0", "f"] { expect player.press(key) == refused }
+  expect player.app.desk.plan.tiles.is_empty()
+}
