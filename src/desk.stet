@@ -6,7 +6,8 @@ import ./town { Turn }
 // How to undo a change: keep this many tiles, and put these back after them.
 data Undo { kept: Size, removed: List<Tile> }
 
-pub type Desk { pub readonly plan: Plan, pub cursor: Turn = 0, undos: List<Undo> = [] }
+// Only `place` and `apply` change a desk from outside, so their claims cover every change.
+pub type Desk { pub readonly plan: Plan, pub readonly cursor: Turn = 0, undos: List<Undo> = [] }
   // Whatever is done at a desk, undo included, its plan stays in the same town.
   claim every method { identical(@plan.town, old @plan.town) }
 
@@ -46,8 +47,6 @@ pub fn Desk.is_looking_ahead(self) -> Bool {
 
   @cursor > @plan.end().turn and not @plan.is_finished()
 }
-
-pub fn Desk.move_cursor(edit self, turns: Int) { @cursor = max(@cursor + turns, 0) }
 
 // The rules allow the tile at the cursor, and there's still mail to deliver there. Or else it's a
 // wait, and stands for the waits that would finish the round.
@@ -103,25 +102,25 @@ pub fn Desk.apply(edit self, command: Command) {
   claim obeys(old self, command, self)
 
   match command {
-    :earlier => @move_cursor(-1)
-    :later => @move_cursor(1)
+    :earlier => @cursor = max(@cursor - 1, 0)
+    :later => @cursor += 1
     :to_start => @cursor = 0
     :to_end => @cursor = @plan.end().turn
-    :take_back => @remove_last_tile()
+    :take_back => @take_back()
     :clear => @clear()
     :undo => @undo()
   }
 }
 
-pub fn Desk.remove_last_tile(edit self) {
+fn Desk.take_back(edit self) {
   if not @plan.tiles.is_empty() { @keep_only(@plan.tiles.size - 1) }
 }
 
-pub fn Desk.clear(edit self) {
+fn Desk.clear(edit self) {
   if not @plan.tiles.is_empty() { @keep_only(0) }
 }
 
-pub fn Desk.undo(edit self) {
+fn Desk.undo(edit self) {
   claim obeys(old self, :undo, self)
 
   undo = @undos.pop() else return

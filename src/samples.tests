@@ -1,7 +1,8 @@
-// Towns for the tests to share.
+// Towns, plans and desks for the tests to share.
+import ./desk { Desk }
 import ./plan { Plan }
 import ./rules { Tile, choices }
-import ./town { Boat, Mail, Town }
+import ./town { Boat, Mail, Town, Turn }
 
 // A and B are joined by a towpath, and C is an island that Otter shares with Heron on turn 3.
 //
@@ -44,6 +45,12 @@ pub fn wander(take plan: Plan, picks: [u8]) -> Plan {
   }
 
   plan
+}
+
+pub fn move_cursor_to(edit desk: Desk, turn: Turn) {
+  for _ in turn..desk.cursor { desk.apply(:earlier) }
+  for _ in desk.cursor..turn { desk.apply(:later) }
+  expect desk.cursor == turn
 }
 
 // Returns the turn on which each item of the mail reaches its boat. It goes only by where everyone
