@@ -39,7 +39,7 @@ pub type App {
   claim if @puzzle is :graded(grade, number) { @numbers[Int(grade)] == number }
   // The level, the open plan and each shelved plan belong to their own puzzle.
   claim is_level_of(look_up(@puzzle), @level)
-  claim identical(@desk.plan.town, @level.best.town)
+  claim identical(@desk.plan.town, @level.town)
   claim every puzzle, desk in @shelved { is_town_of(look_up(puzzle), desk.plan.town.value) }
   claim not @shelved.has(@puzzle)
   // What's playing is the round that it's said to be, and a review is of the plan as it now stands.

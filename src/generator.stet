@@ -19,7 +19,7 @@ const most_tiles_offered = 5
 // Its target is in the grade's range and can't be met on foot, and nothing is delivered on turn 0.
 spec fn is_of_grade(grade: Grade, level: Level) -> Bool {
   target_range(grade).0 <= level.target() <= target_range(grade).1
-    and needs_a_ride(level.best.town.value, level.target())
+    and needs_a_ride(level.town.value, level.target())
     and not level.best.stops[0].delivered.has(true)
 }
 
@@ -45,7 +45,7 @@ pub fn generate(grade: Grade, number: Number) -> Puzzle uses nothing {
 
 fn plays_to_grade(grade: Grade, town: Town) -> Bool {
   claim every level: Level {
-    if result and identical(level.best.town.value, town) { is_of_grade(grade, level) }
+    if result and identical(level.town.value, town) { is_of_grade(grade, level) }
   }
 
   (earliest, latest) = target_range(grade)

@@ -13,14 +13,14 @@ pub type Level {
   pub readonly title: Text,
   pub readonly story: Text,
   pub readonly chart: Chart,
+  pub readonly town: Frozen<Town>,
   pub readonly best: Plan,
 }
-  // The best round delivers everything, and no round of the same town finishes sooner.
+  claim identical(@best.town, @town)
+  // The best round delivers everything, and no round of the town finishes sooner.
   claim @best.is_finished()
   claim every other: Plan {
-    if identical(other.town, @best.town) and other.is_finished() {
-      other.end().turn >= @best.end().turn
-    }
+    if identical(other.town, @town) and other.is_finished() { other.end().turn >= @best.end().turn }
   }
 
 // The town has the puzzle's boats and mail, and the towpaths that are on its map.
@@ -35,7 +35,7 @@ pub spec fn is_level_of(puzzle: Puzzle, level: Level) -> Bool {
   level.title == puzzle.title
     and level.story == puzzle.story
     and identical(level.chart, Chart(puzzle.drawing))
-    and is_town_of(puzzle, level.best.town.value)
+    and is_town_of(puzzle, level.town.value)
 }
 
 pub fn town_of(chart: Chart, take boats: List<Boat>, take mail: List<Mail>) -> Town {
@@ -49,7 +49,13 @@ pub fn Level.new(puzzle: Puzzle) -> Level {
   blank = Plan(town_of(chart, puzzle.boats, puzzle.mail))
   best = fastest_finish(blank, longest_target) else panic("{puzzle.title} can't be finished")
   proof solver.every_plan_starts_blank(blank)
-  Level { title: puzzle.title, story: puzzle.story, chart, best: without_pacing(best) }
+  Level {
+    title: puzzle.title,
+    story: puzzle.story,
+    chart,
+    town: blank.town,
+    best: without_pacing(best),
+  }
 }
 
 pub fn Level.target(self) -> Turn {
@@ -59,7 +65,7 @@ pub fn Level.target(self) -> Turn {
 }
 
 pub fn Level.blank_plan(self) -> Plan {
-  claim identical(result.town, @best.town) and result.tiles.is_empty()
+  claim identical(result.town, @town) and result.tiles.is_empty()
 
   @best.first_tiles(0)
 }

@@ -35,13 +35,13 @@ test "every town has just the towpaths that are drawn, in both directions" {
   puzzle = each(0..puzzles.size)
   drawn = drawn_towpaths(puzzle).words().list()
   both_ways = drawn.flat_map(path => ["{path}", "{path[1..2]}{path[..1]}{path[2..]}"])
-  found = Level(puzzles[puzzle]).best.town.towpaths.map((ends, turns) => "{ends.0}{ends.1}{turns}")
+  found = Level(puzzles[puzzle]).town.towpaths.map((ends, turns) => "{ends.0}{ends.1}{turns}")
   expect found.sorted() == both_ways.sorted()
 }
 
 test "a canal joins each boat's calls" {
   level = Level(puzzles[each(0..puzzles.size)])
-  for boat in level.best.town.boats {
+  for boat in level.town.boats {
     for turn, place in boat.circuit {
       from = place else continue
       route = level.chart.waterway(from, boat.next_call(turn).landing)

@@ -33,7 +33,7 @@ test "a boat is shown beside a landing just when its loop has it there" {
   level = Level(puzzles[each(0..puzzles.size)])
   for turn in 0..100 {
     for at, hull in Scene(level.chart, level.best, turn * ticks_per_turn).hulls {
-      if level.best.town.boats[at].landing_at(turn) is some(landing) {
+      if level.town.boats[at].landing_at(turn) is some(landing) {
         quay = level.chart.landings[landing]
         expect hull.motion == :moored(landing)
         expect (hull.square.x - quay.x).abs() + (hull.square.y - quay.y).abs() <= 2

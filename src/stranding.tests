@@ -39,14 +39,14 @@ fn dead_ends(town: Town) -> List<Stop> {
 
 test "the round can be finished from every position of every puzzle" {
   set_time_limit(120s)
-  town = Level(puzzles[each(0..puzzles.size)]).best.town.value
+  town = Level(puzzles[each(0..puzzles.size)]).town.value
   expect town.boats.all(boat => period_of(town) % boat.circuit.size == 0)
   expect dead_ends(town).first() is none
 }
 
 test "the round can be finished from every position of a puzzle of each grade on each map" {
   set_time_limit(120s)
-  town = Level(generate(each(Grade.all), each(1..=4))).best.town.value
+  town = Level(generate(each(Grade.all), each(1..=4))).town.value
   expect dead_ends(town).first() is none
 }
 

@@ -7,7 +7,7 @@ import ./solver { can_finish_by, fastest_finish }
 pub type Verdict = unfinished | on_target | late(turns: Int)
 
 pub fn judge(level: Level, plan: Plan) -> Verdict {
-  proved require identical(plan.town, level.best.town)
+  proved require identical(plan.town, level.town)
   claim (result is :unfinished) == not plan.is_finished()
 
   // A round is called perfect just when no plan finishes sooner.
@@ -53,7 +53,7 @@ pub spec fn slips_away_at(level: Level, plan: Plan, at: Size) -> Bool {
 
 // Returns the stop whose tile put the target out of reach, or none if it can still be met.
 pub fn wrong_turning(level: Level, plan: Plan) -> Stop? {
-  proved require identical(plan.town, level.best.town)
+  proved require identical(plan.town, level.town)
   claim (result is none) == is_in_reach(level, plan, plan.tiles.size)
   claim if result is some(stop) {
     any at in 0..plan.tiles.size { stop == plan.stops[at] and slips_away_at(level, plan, at) }

@@ -5,7 +5,7 @@ import ./samples { plan_of }
 // Returns the verdict on a round of the first puzzle, and the turn on which it went wrong.
 fn review(tiles: [Tile]) -> (Verdict, Int?) {
   level = Level(puzzles[0])
-  plan = plan_of(level.best.town.value, tiles)
+  plan = plan_of(level.town.value, tiles)
   (judge(level, plan), wrong_turning(level, plan).map(stop => Int(stop.turn)))
 }
 
@@ -18,7 +18,7 @@ expect review([]) == (:unfinished, none)
 // Tries every tile from there on, without the solver.
 fn has_way_to_target(level: Level, stop: Stop) -> Bool {
   if stop.turn > level.target() { return false }
-  town = level.best.town.value
+  town = level.town.value
   stop.is_finished() or choices(town, stop).any(tile => {
     step(town, stop, tile) is some(next) and has_way_to_target(level, next)
   })

@@ -152,7 +152,7 @@ fn planning(edit app: App) {
     if is_typed(landing) { app.place(:walk(landing)) }
   }
 
-  for boat in 0..app.level.best.town.boats.size {
+  for boat in 0..app.level.town.boats.size {
     if is_number_typed(boat + 1) { app.place(:board(boat)) }
   }
 

@@ -31,7 +31,7 @@ pub fn refusal(level: Level, here: Stop, tile: Tile, why: Refusal) -> Text {
     :walk(to) if to == here.landing => "You're already at the {landing} on turn {here.turn}."
     :walk(to) => "No towpath runs straight from the {landing} to the {level.chart.name(to)}."
     :board(boat) =>
-      "{level.best.town.boats[boat].name} isn't at the {landing} with you on turn {here.turn}."
+      "{level.town.boats[boat].name} isn't at the {landing} with you on turn {here.turn}."
     :wait => panic("waiting is always allowed")
   }
 }
@@ -111,7 +111,7 @@ fn slipped_away(level: Level, stop: Stop) -> Text {
 }
 
 pub fn review(level: Level, plan: Plan) -> Text {
-  proved require identical(plan.town, level.best.town)
+  proved require identical(plan.town, level.town)
   claim if judge(level, plan) is :on_target {
     result == unbeatable
   } else if is_in_reach(level, plan, plan.tiles.size) {

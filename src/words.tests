@@ -4,14 +4,14 @@ import ./samples { delivery_turns, plan_of, wander }
 
 test "a handover names the reply that's collected" {
   level = Level(puzzles[1])
-  expect handovers(level.best.town.value, [0])
+  expect handovers(level.town.value, [0])
     == "Chess set delivered to Otter, who hands you a reply for Heron: Pawn to e4."
-  expect handovers(level.best.town.value, [1, 2]) == "Delivered: Pawn to e4, I resign."
+  expect handovers(level.town.value, [1, 2]) == "Delivered: Pawn to e4, I resign."
 }
 
 test "every story and handover fits on a row" {
   level = Level(puzzles[each(0..puzzles.size)])
-  town = level.best.town.value
+  town = level.town.value
   expect level.story.char_count() <= 76  // The menu indents it.
   expect handovers(town, List.filled_by(town.mail.size, item => item)).size <= 80
   for item in 0..town.mail.size { expect handovers(town, [item]).size <= 80 }
@@ -31,7 +31,7 @@ fn given_and_collected(told: Str) -> (Str, Str) {
 
 test "whatever is handed over together, one row names it and its replies, and no other mail" {
   level = Level(puzzles[each(0..puzzles.size)])
-  town = level.best.town.value
+  town = level.town.value
   all_items: List<Size> = List.filled_by(town.mail.size, item => item)
   for subset in 1..(1 << town.mail.size) {
     items = all_items.filter(item => ((subset >> item) & 1) == 1)
@@ -78,7 +78,7 @@ test "the commentary names mail just when it reaches its boat, or goes into the 
 
 test "with nothing to hand over, the commentary tells of the next tile" {
   level = Level(puzzles[0])
-  plan = plan_of(level.best.town.value, [:walk('B'), :board(0), :board(0), :board(0), :wait])
+  plan = plan_of(level.town.value, [:walk('B'), :board(0), :board(0), :board(0), :wait])
   expect List.filled_by(plan.stops.size, at => commentary(level, plan, at)) == [
     "You take the towpath to the Bakery.",
     "Seeds delivered to Heron.",
@@ -91,7 +91,7 @@ test "with nothing to hand over, the commentary tells of the next tile" {
 
 fn first_post_review(tiles: [Tile]) -> Text {
   level = Level(puzzles[0])
-  review(level, plan_of(level.best.town.value, tiles))
+  review(level, plan_of(level.town.value, tiles))
 }
 
 test first_post_review {

@@ -16,7 +16,7 @@ table promised(grade: Grade) -> (Int, Int, Int, Int, Int) {
 
 pub fn broken_promise(grade: Grade, level: Level) -> Text? {
   (boats, deliveries, replies, earliest, latest) = promised(grade)
-  town = level.best.town.value
+  town = level.town.value
   if town.boats.size != boats or town.mail.size != deliveries { return "it's the wrong size" }
   if town.mail.count(item => item.answers is not none) < replies { return "too few replies" }
   if not (earliest <= level.target() <= latest) { return "the target is out of range" }

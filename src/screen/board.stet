@@ -51,7 +51,7 @@ pub fn put_banner(edit frame: Frame, text: Str) {
 }
 
 fn side_rows(level: Level, stop: Stop, offers_tiles: Bool) -> List<Row> {
-  town = level.best.town.value
+  town = level.town.value
   mailbag = sidebar.mailbag(town, stop)
   if offers_tiles {
     mailbag + [Row()] + sidebar.tile_rack(level.chart, town, stop)

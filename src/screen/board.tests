@@ -5,7 +5,7 @@ import /src/rules { Stop }
 import /src/samples { period_of }
 
 fn expect_room_for_tiles(level: Level) {
-  town = level.best.town.value
+  town = level.town.value
   for turn in 0..period_of(town) {
     for landing, _ in level.chart.landings {
       stop = Stop { ..level.best.stops[0], landing, turn }

@@ -31,7 +31,7 @@ test "each boat is drawn once, with the landing that its loop gives, or else und
   level = Level(puzzles[puzzle])
   drawn =
     draw(level.chart, Scene(level.chart, level.blank_plan(), Int(turn) * ticks_per_turn)).text()
-  for at, boat in level.best.town.boats {
+  for at, boat in level.town.boats {
     expect "ABCDEFGHI▲▼►◄".char_list().sum(mark => drawn.count("{at + 1}{mark}")) == 1
     expect "ABCDEFGHI".char_list().first_where(mark => drawn.contains("{at + 1}{mark}"))
       == boat.circuit[Int(turn) % boat.circuit.size]
@@ -42,7 +42,7 @@ test "every towpath has one milestone, with the turns that it takes" {
   level = Level(puzzles[each(0..puzzles.size)])
   drawn = draw(level.chart, Scene(level.chart, level.blank_plan(), 0)).text()
   rows = drawn.lines().map(line => line.char_list())
-  for ends, turns in level.best.town.towpaths {
+  for ends, turns in level.town.towpaths {
     marks = level.chart.towpaths[ends].map(square => rows[square.y][square.x * square_width])
     expect marks.filter(mark => mark.is_digit()) == "{turns}".char_list()
   }

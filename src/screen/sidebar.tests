@@ -16,7 +16,7 @@ test "a reply shows in the bag only once it's collected" {
 
 test "the rack says where each tile goes, and how long it takes" {
   level = Level(puzzles[0])
-  expect plain(tile_rack(level.chart, level.best.town.value, level.best.stops[1])) == [
+  expect plain(tile_rack(level.chart, level.town.value, level.best.stops[1])) == [
     "From the Bakery, turn 2",
     " w  wait                +1",
     " a  walk to Abbey       +2",
@@ -46,6 +46,6 @@ test "each tile of a plan was offered with its key, and the place and time that 
 
 test "after the last delivery, the rack gives the finishing turn and no tiles" {
   level = Level(puzzles[0])
-  expect plain(tile_rack(level.chart, level.best.town.value, level.best.end()))
+  expect plain(tile_rack(level.chart, level.town.value, level.best.end()))
     == ["All delivered on turn 5"]
 }
