@@ -35,11 +35,11 @@ pub fn Desk.tiles_kept(self) -> Size {
   claim result < @plan.stops.size and @plan.stops[result].turn <= @cursor
   claim result == @plan.tiles.size or @cursor < @plan.stops[result + 1].turn
 
-  @plan.stop_by(@cursor)
+  @plan.last_stop_index(@cursor)
 }
 
 // Where the next tile starts from.
-pub fn Desk.here(self) -> Stop { @plan.stop_on(@cursor) }
+pub fn Desk.here(self) -> Stop { @plan.start_of_tile_on(@cursor) }
 
 // Whether getting to the cursor takes waits that haven't been placed.
 pub fn Desk.is_looking_ahead(self) -> Bool {

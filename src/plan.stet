@@ -53,7 +53,7 @@ pub fn Plan.first_tiles(self, count: Size) -> Plan {
 }
 
 // Returns the position of the stop that the carrier is at on this turn, or else last left.
-pub fn Plan.stop_by(self, turn: Turn) -> Size {
+pub fn Plan.last_stop_index(self, turn: Turn) -> Size {
   claim result < @stops.size and @stops[result].turn <= turn
   claim result == @tiles.size or turn < @stops[result + 1].turn
 
@@ -68,7 +68,7 @@ pub fn Plan.stop_by(self, turn: Turn) -> Size {
 // Returns the plan that a tile placed on this turn would follow. Past the end, the carrier waits
 // until that turn, or until the last of the mail is delivered if that's sooner.
 pub fn Plan.up_to(self, turn: Turn) -> Plan {
-  spec kept = @stop_by(turn)
+  spec kept = @last_stop_index(turn)
   claim identical(result.town, @town) and result.tiles.size >= kept
   claim result.tiles[..kept] == @tiles[..kept] and result.stops[kept] == @stops[kept]
   claim every at in 0..kept { result.stops[at] == @stops[at] }
@@ -83,7 +83,7 @@ pub fn Plan.up_to(self, turn: Turn) -> Plan {
     result.end().turn == turn or result.is_finished()
   }
 
-  var plan = @first_tiles(@stop_by(turn))
+  var plan = @first_tiles(@last_stop_index(turn))
   if turn <= @end().turn { return plan }
   while plan.end().turn < turn and not plan.is_finished() {
     plan = plan.followed_by(:wait) else panic("waiting is always allowed")
@@ -92,12 +92,13 @@ pub fn Plan.up_to(self, turn: Turn) -> Plan {
   plan
 }
 
-// Returns the stop that a tile placed on this turn would start from.
-pub fn Plan.stop_on(self, turn: Turn) -> Stop {
+// Returns the stop that a tile placed on this turn would start from. Past the end, that's where
+// waiting would lead, and so may not be one of the plan's own stops.
+pub fn Plan.start_of_tile_on(self, turn: Turn) -> Stop {
   claim if @up_to(turn) returns so_far { result == so_far.end() }
 
   // Every frame asks, so this copies the plan only if there are waits to add.
-  if turn <= @end().turn { @stops[@stop_by(turn)] } else { @up_to(turn).end() }
+  if turn <= @end().turn { @stops[@last_stop_index(turn)] } else { @up_to(turn).end() }
 }
 
 // The item is delivered at this stop, and wasn't before.

@@ -16,7 +16,7 @@ test "taking tiles back takes their deliveries back" {
 
 test "a turn belongs to the last stop that isn't after it" {
   plan = plan_of(island_town(), [:wait, :board(0)])
-  expect [0, 1, 2, 3, 99].map(turn => plan.stop_by(turn)) == [0, 1, 1, 2, 2]
+  expect [0, 1, 2, 3, 99].map(turn => plan.last_stop_index(turn)) == [0, 1, 1, 2, 2]
 }
 
 test "mail is handed over at one stop, which may be the first" {

@@ -22,11 +22,11 @@ pub type Playback {
 pub fn Playback.new(round: Round, take plan: Plan) -> Playback { Playback { round, plan } }
 
 // The position of the stop that the carrier is at, or else last left.
-pub fn Playback.last_stop(self) -> Size {
+pub fn Playback.last_stop_index(self) -> Size {
   claim result < @plan.stops.size and @plan.stops[result].turn * ticks_per_turn <= @tick
   claim result == @plan.tiles.size or @tick < @plan.stops[result + 1].turn * ticks_per_turn
 
-  @plan.stop_by(@tick / ticks_per_turn)
+  @plan.last_stop_index(@tick / ticks_per_turn)
 }
 
 // `now` is the next instant, or the same one a beat further into a pause that has a limit.
@@ -43,7 +43,7 @@ pub fn Playback.advance(edit self) -> Bool {
   claim if result { is_next_beat(old self, self) }
   claim result or @tick == @plan.end().turn * ticks_per_turn
 
-  at = @last_stop()
+  at = @last_stop_index()
   is_at_stop = @tick == @plan.stops[at].turn * ticks_per_turn
   if is_at_stop and @beats_paused < beats_per_handover * @plan.handed_over_at(at).size {
     @beats_paused += 1

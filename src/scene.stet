@@ -48,7 +48,7 @@ fn hull_at(chart: Chart, boat: Boat, tick: Tick) -> Hull {
 }
 
 fn carrier_at(chart: Chart, plan: Plan, tick: Tick) -> Carrier {
-  at = plan.stop_by(tick / ticks_per_turn)
+  at = plan.last_stop_index(tick / ticks_per_turn)
   stop = plan.stops[at]
   if at == plan.tiles.size or tick == stop.turn * ticks_per_turn { return :standing(stop.landing) }
   match plan.tiles[at] {

@@ -30,7 +30,7 @@ pub fn draw(
   frame.put_frame(0, 1, map.draw(level.chart, Scene(level.chart, plan, tick)))
 
   turn = tick / ticks_per_turn
-  here = plan.stop_on(turn)
+  here = plan.start_of_tile_on(turn)
   if here.turn > plan.end().turn {
     // This isn't on the message's row, where a refusal would hide it.
     put_banner(edit frame, "Only if you wait until turn {here.turn}")

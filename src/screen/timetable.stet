@@ -24,7 +24,7 @@ pub fn draw(plan: Plan, cursor: Turn, target: Turn) -> Frame {
   }
 
   draw_tiles(edit grid, plan, first)
-  draw_unplaced_waits(edit grid, plan, first, plan.stop_on(cursor).turn)
+  draw_unplaced_waits(edit grid, plan, first, plan.start_of_tile_on(cursor).turn)
 
   var frame = Frame.new((timetable_columns, grid.rows))
   frame.put_frame(label_columns, 0, grid)
@@ -83,7 +83,7 @@ fn delivers_to(plan: Plan, boat: Size, turn: Turn) -> Bool {
     }
   }
 
-  at = plan.stop_by(turn)
+  at = plan.last_stop_index(turn)
   plan.stops[at].turn == turn
     and plan.handed_over_at(at).any(item => plan.town.mail[item].to == boat)
 }
@@ -91,7 +91,7 @@ fn delivers_to(plan: Plan, boat: Size, turn: Turn) -> Bool {
 // Each stop is its landing's letter, and each tile fills the gap between two of them.
 fn draw_tiles(edit grid: Frame, plan: Plan, first: Turn) {
   row = grid.rows - 1
-  for at in plan.stop_by(max(first - 1, 0))..=plan.stop_by(first + turns_shown) {
+  for at in plan.last_stop_index(max(first - 1, 0))..=plan.last_stop_index(first + turns_shown) {
     stop = plan.stops[at]
     column = (stop.turn - first) * turn_columns + 1
     grid.put(column, row, "{stop.landing}", stop_style)
