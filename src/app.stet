@@ -45,7 +45,7 @@ pub type App {
   // What's playing is the round that it's said to be, and a review is of the plan as it now stands.
   claim match @screen {
     :menu | :numbering(_) | :planning => true
-    :playing(playback) => match playback.round {
+    :playing(playback) => match playback.whose {
       :own => identical(playback.plan, @desk.plan)
       :fastest => identical(playback.plan, @level.best)
     }
@@ -242,7 +242,7 @@ pub fn App.edit_desk(edit self, command: Command) {
 pub fn App.play_round(edit self) {
   // The round that plays out is the one that was planned, from its start.
   claim @screen is :playing(playback)
-    and playback.round is :own
+    and playback.whose is :own
     and identical(playback.plan, old @desk.plan)
     and playback.tick == 0
 
@@ -253,7 +253,7 @@ pub fn App.play_round(edit self) {
 pub fn App.advance_playback(edit self) {
   claim if @screen is :playing(now) {
     (old @screen) is :playing(before)
-      and now.round == before.round
+      and now.whose == before.whose
       and identical(now.plan, before.plan)
   }
 
@@ -271,7 +271,7 @@ pub fn App.advance_playback(edit self) {
 
 pub fn App.play_fastest(edit self) {
   claim @screen is :playing(playback)
-    and playback.round is :fastest
+    and playback.whose is :fastest
     and identical(playback.plan, @level.best)
     and playback.tick == 0
 

@@ -7,11 +7,11 @@ pub const beat = 70ms
 // Long enough to read what was delivered.
 const beats_per_handover = 16
 
-// The player's plan may be just the same as the fastest, so the tiles can't tell these apart.
-pub type Round = own | fastest
+// Whose round is playing. Its tiles can't tell, since the player's may be the same as the fastest.
+pub type Whose = own | fastest
 
 pub type Playback {
-  pub readonly round: Round,
+  pub readonly whose: Whose,
   pub readonly plan: Plan,
   pub readonly tick: Tick = 0,
   beats_paused: Size = 0,
@@ -19,7 +19,7 @@ pub type Playback {
   claim @tick <= @plan.end().turn * ticks_per_turn
   claim every method { identical(@plan, old @plan) }
 
-pub fn Playback.new(round: Round, take plan: Plan) -> Playback { Playback { round, plan } }
+pub fn Playback.new(whose: Whose, take plan: Plan) -> Playback { Playback { whose, plan } }
 
 // The position of the stop that the carrier is at, or else last left.
 pub fn Playback.last_stop_index(self) -> Size {

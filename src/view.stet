@@ -189,7 +189,7 @@ fn playing(edit app: App, playback: Playback) {
   page(["Enter:skip|Esc:back to the plan|q:quit"], () => {
     commentary = words.commentary(app.level, playback.plan, playback.last_stop_index())
     var frame = board.draw(app.level, playback.plan, playback.tick, run(commentary, strong))
-    board.put_banner(edit frame, words.now_playing(playback.round))
+    board.put_banner(edit frame, words.now_playing(playback.whose))
     frame
   })
 

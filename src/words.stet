@@ -3,7 +3,7 @@ import ./desk { Refusal }
 import ./grades { last_number }
 import ./level { Level }
 import ./plan { Plan, changes_hands }
-import ./playback { Round }
+import ./playback { Whose }
 import ./rules { Stop, Tile }
 import ./town { Town }
 import ./verdict { Verdict, is_in_reach, judge, slips_away_at, wrong_turning }
@@ -45,7 +45,7 @@ pub fn loss(plans: Int, records: Int) -> Text {
   "You'd lose {lost.join(" and ")}, since nothing is saved."
 }
 
-pub table now_playing(round: Round) -> Str {
+pub table now_playing(whose: Whose) -> Str {
   :own     => "Playing your round"
   :fastest => "Playing the fastest round"
 }
