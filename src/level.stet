@@ -3,7 +3,7 @@ import ./chart { Chart }
 import ./plan { Plan }
 import ./puzzles { Puzzle }
 import ./solver { fastest_finish }
-import ./strolls { without_pacing }
+import ./strolls { without_needless_strolls }
 import ./town { Boat, Mail, Town, Turn }
 
 // A puzzle that takes longer than this is a mistake in its design, which the tests would show.
@@ -54,7 +54,7 @@ pub fn Level.new(puzzle: Puzzle) -> Level {
     story: puzzle.story,
     chart,
     town: blank.town,
-    best: without_pacing(best),
+    best: without_needless_strolls(best),
   }
 }
 

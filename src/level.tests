@@ -2,7 +2,7 @@ import ./catalog { Position }
 import ./chart { chart_columns, chart_rows }
 import ./samples { wander }
 import ./puzzles { puzzles }
-import /test/pacing { fastest_round_fault }
+import /test/stroll_model { fastest_round_fault }
 
 // A separate search, written in another language, found the same targets.
 expect puzzles.map(puzzle => Int(Level(puzzle).target())) == [5, 8, 10, 10, 12, 13, 15, 14, 21]

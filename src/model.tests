@@ -5,9 +5,9 @@ import ./on_foot { can_finish_on_foot }
 import ./plan { Plan }
 import ./samples { wander }
 import ./solver { fastest_finish }
-import ./strolls { without_pacing }
+import ./strolls { without_needless_strolls }
 import ./town { Boat, Mail, Town }
-import /test/pacing { pacing_fault }
+import /test/stroll_model { stroll_fault }
 
 const last_turn = 9
 
@@ -99,5 +99,5 @@ test "a round that wanders loses just its needless strolls, in random towns" (
 ) {
   start = wander(Plan(random_sketch(seed).town()), picks)
   round = fastest_finish(start, start.end().turn + last_turn) else return
-  expect pacing_fault(round, without_pacing(round)) is none
+  expect stroll_fault(round, without_needless_strolls(round)) is none
 }

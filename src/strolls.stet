@@ -4,7 +4,7 @@ import ./plan { Plan }
 import ./rules
 
 // Returns the round with waits in place of its strolls, apart from any that the mail depends on.
-pub fn without_pacing(round: Plan) -> Plan {
+pub fn without_needless_strolls(round: Plan) -> Plan {
   require round.is_finished()
   claim identical(result.town, round.town) and moves_only_as(round, result)
 

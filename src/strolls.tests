@@ -25,44 +25,44 @@ fn tile_for(key: Char) -> Tile {
   if key == 'w' { :wait } else { :walk(key) }
 }
 
-// Returns the landing at each stop, once the pacing is gone.
-fn calmed(loops: Str, keys: Str) -> Text {
-  round = without_pacing(plan_of(town_with(loops), keys.char_list().map(tile_for)))
+// Returns the landing at each stop, once the needless strolls are gone.
+fn without_strolls(loops: Str, keys: Str) -> Text {
+  round = without_needless_strolls(plan_of(town_with(loops), keys.char_list().map(tile_for)))
   round.stops.map(stop => "{stop.landing}").join("")
 }
 
 test "a stroll becomes a wait for each turn that it took" {
-  expect calmed("~~~~A", "DA") == "AAAAA"
+  expect without_strolls("~~~~A", "DA") == "AAAAA"
 }
 
 test "a stroll may pass several landings, and wait on the way" {
-  expect calmed("~~~~A", "BwCA") == "AAAAA"
+  expect without_strolls("~~~~A", "BwCA") == "AAAAA"
 }
 
 test "of strolls that overlap, the first goes, and of those the longest" {
-  expect calmed("~~~B", "BAB") == "AAAB"
-  expect calmed("~~~~~B", "BACAB") == "AAAAAB"
+  expect without_strolls("~~~B", "BAB") == "AAAB"
+  expect without_strolls("~~~~~B", "BACAB") == "AAAAAB"
 }
 
 test "it's no stroll if a boat is boarded, even one that stays moored" {
-  expect calmed("~BA ~~A", "B1") == "ABA"
-  expect calmed("AB ~~A", "1A") == "ABA"
-  expect calmed("~BBA ~~~A", "B1A") == "ABBA"
+  expect without_strolls("~BA ~~A", "B1") == "ABA"
+  expect without_strolls("AB ~~A", "1A") == "ABA"
+  expect without_strolls("~BBA ~~~A", "B1A") == "ABBA"
 }
 
 test "a stroll that makes a delivery stays, unless waiting would make it too" {
-  expect calmed("~B~ ~~A", "BA") == "ABA"
-  expect calmed("~BA ~~A", "BA") == "AAA"
+  expect without_strolls("~B~ ~~A", "BA") == "ABA"
+  expect without_strolls("~BA ~~A", "BA") == "AAA"
 }
 
 test "strolls go from inside one that stays, and from across its end" {
-  expect calmed("~B~~~ ~~~~A", "BCBA") == "ABBBA"
-  expect calmed("~~~B~ ~~~~A", "CABA") == "AAABA"
-  expect calmed("~B~~ ~~~B", "BAB") == "ABBB"
+  expect without_strolls("~B~~~ ~~~~A", "BCBA") == "ABBBA"
+  expect without_strolls("~~~B~ ~~~~A", "CABA") == "AAABA"
+  expect without_strolls("~B~~ ~~~B", "BAB") == "ABBB"
 }
 
 test "a stroll goes if waiting out a later one makes its delivery" {
-  expect calmed("~B~~C~ ~~~~~C", "BACBC") == "AAACCC"
+  expect without_strolls("~B~~C~ ~~~~~C", "BACBC") == "AAACCC"
 }
 
-test "a round with no tiles is left as it is" { expect calmed("A", "") == "A" }
+test "a round with no tiles is left as it is" { expect without_strolls("A", "") == "A" }

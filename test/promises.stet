@@ -5,7 +5,7 @@ import /src/grades { Grade }
 import /src/level { Level }
 import /src/rules { Stop, Tile, choices, first_stop, step }
 import /src/town { Boat, Landing, Town }
-import ./pacing { fastest_round_fault }
+import ./stroll_model { fastest_round_fault }
 
 // Boats, deliveries, fewest replies, and the earliest and latest targets.
 table promised(grade: Grade) -> (Int, Int, Int, Int, Int) {

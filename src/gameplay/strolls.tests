@@ -14,7 +14,7 @@ fn fastest_shown(keys_to_open: Str) -> Text {
   "{keys_for(playback.plan)} by turn {playback.plan.end().turn}"
 }
 
-test "the fastest round waits instead of pacing" {
+test "the fastest round waits instead of strolling" {
   expect fastest_shown("e2{enter}") == "wwww1www by turn 9"
   expect fastest_shown("e1{enter}") == "wwwwwb1 by turn 10"
   expect fastest_shown("m3{enter}") == "wwww1wwwwwww by turn 14"
@@ -59,7 +59,7 @@ test "in Hard 13, Kettle's mail is delivered where the carrier now waits" {
   expect screen.contains("3 of 6 delivered") and screen.contains("delivered to Kettle")
 }
 
-test "my own pacing is shown, played and judged, and outlasts watching the fastest" {
+test "my own stroll is shown, played and judged, and outlasts watching the fastest" {
   var player = Player {}
   expect player.press("e1{enter}wbab1{enter}").contains("A__A »»» B »»» A »»» B 1────► D")
   expect player.watch(ticks_per_turn).contains("You take the towpath to the Bakery.")

@@ -10,10 +10,10 @@ data Move { tile: Tile, from: Landing, leaves: Int, to: Landing, arrives: Int }
 
 pub fn fastest_round_fault(level: Level) -> Text? {
   solved = fastest_finish(level.blank_plan(), level.target()) else return "the target can't be met"
-  pacing_fault(solved, level.best)
+  stroll_fault(solved, level.best)
 }
 
-pub fn pacing_fault(before: Plan, after: Plan) -> Text? {
+pub fn stroll_fault(before: Plan, after: Plan) -> Text? {
   town = before.town.value
   (was, now) = (moves_of(before), moves_of(after))
   if not delivers_all(town, now) { return "mail is left undelivered" }
