@@ -2,11 +2,16 @@ import crc
 import ./level { Level }
 import ./puzzles { puzzles }
 import /test/promises { broken_promise }
+import /test/stroll_model { fastest_round_fault }
 
-test "any graded puzzle is as its grade promises" (grade: Grade, number: Number) {
+test "any graded puzzle is as its grade promises, with no needless stroll" (
+  grade: Grade,
+  number: Number,
+) {
   level = Level(generate(grade, number))
   expect level.title.lower_ascii() == "{grade.name} {number}"
   expect broken_promise(grade, level) is none
+  expect fastest_round_fault(level) is none
 }
 
 fn posted_loops(puzzle: Puzzle) -> List<Text> {
@@ -37,7 +42,12 @@ test "the first hundred of a grade are as promised, have their own loops and use
   set_time_limit(120s)
   grade = each(Grade.all)
   made = List.filled_by(100, at => generate(grade, at + 1))
-  for puzzle in made { expect broken_promise(grade, Level(puzzle)) is none }
+  for puzzle in made {
+    level = Level(puzzle)
+    expect broken_promise(grade, level) is none
+    expect fastest_round_fault(level) is none
+  }
+
   expect Set.of(made.map(puzzle => posted_loops(puzzle).sorted())).size == 100
   expect Set.of(made.map(puzzle => puzzle.drawing)) == Set.of(puzzles.map(puzzle => puzzle.drawing))
 }

@@ -5,7 +5,6 @@ import /src/grades { Grade }
 import /src/level { Level }
 import /src/rules { Stop, Tile, choices, first_stop, step }
 import /src/town { Boat, Landing, Town }
-import ./stroll_model { fastest_round_fault }
 
 // Boats, deliveries, fewest replies, and the earliest and latest targets.
 table promised(grade: Grade) -> (Int, Int, Int, Int, Int) {
@@ -38,7 +37,7 @@ pub fn broken_promise(grade: Grade, level: Level) -> Text? {
   if not level.best.handed_over_at(0).is_empty() { return "mail is delivered on turn 0" }
   if is_walkable(town, level.target()) { return "the target can be met on foot" }
   if not reaches_every_boat(town) { return "the carrier can be stranded" }
-  fastest_round_fault(level)
+  none
 }
 
 fn landings_of(boat: Boat) -> Set<Landing> { Set.of(boat.circuit.filter_map(place => place)) }
