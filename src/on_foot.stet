@@ -1,7 +1,6 @@
 // Finds whether a round can be done in time by walking and waiting alone.
 import ./plan { Plan }
 import ./rules { Stop, Tile, choices, first_stop, is_handover, is_step, step }
-import ./solver
 import ./town { Town, Turn }
 
 part proofs/on_foot
@@ -49,7 +48,7 @@ fn explore(town: Town, last_turn: Turn, edit reached: List<Stop>, from: Stop) {
     prove every to: Stop {
       if is_step(town, from, tile, to) { to == next }
     } by {
-      solver.step_has_one_end(town, from, tile, to, next)
+      rules.step_has_one_end(town, from, tile, to, next)
     }
 
     if next.turn <= last_turn { reached.push_unique(next) }

@@ -145,6 +145,14 @@ pub fn choices(town: Town, from: Stop) -> List<Tile> {
   tiles
 }
 
+// A tile that's played from a stop can lead to only one other.
+pub proof fn step_has_one_end(town: Town, from: Stop, tile: Tile, a: Stop, b: Stop) {
+  require is_step(town, from, tile, a) and is_step(town, from, tile, b)
+  claim a == b
+
+  prove every item in 0..town.mail.size { a.delivered[item] == b.delivered[item] }
+}
+
 // Where and when a tile ends doesn't depend on what's in the bag.
 pub proof fn mail_changes_no_arrival(
   town: Town,

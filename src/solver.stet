@@ -101,7 +101,7 @@ fn explore(start: Plan, edit reached: Reached, from: Stop) {
     prove every to: Stop {
       if is_step(start.town.value, from, tile, to) { to == longer.end() }
     } by {
-      step_has_one_end(start.town.value, from, tile, to, longer.end())
+      rules.step_has_one_end(start.town.value, from, tile, to, longer.end())
     }
 
     if not reached.has(longer.end()) { reached[longer.end()] = longer }

@@ -23,13 +23,6 @@ spec fn is_explored_before(town: Town, reached: Reached, turn: Int) -> Bool {
   }
 }
 
-pub proof fn step_has_one_end(town: Town, from: Stop, tile: Tile, a: Stop, b: Stop) {
-  require is_step(town, from, tile, a) and is_step(town, from, tile, b)
-  claim a == b
-
-  prove every item in 0..town.mail.size { a.delivered[item] == b.delivered[item] }
-}
-
 // A plan that's at a reached stop can't leave them before `turn`, and none of those is finished.
 proof fn stays_unfinished(plan: Plan, at: Int, reached: Reached, turn: Int) {
   require 0 <= at < plan.stops.size and is_explored_before(plan.town.value, reached, turn)
@@ -73,7 +66,7 @@ proof fn same_tiles_same_stops(start: Plan, other: Plan, at: Size) {
   } else {
     same_tiles_same_stops(start, other, at - 1)
     (from, tile) = (start.stops[at - 1], start.tiles[at - 1])
-    step_has_one_end(start.town.value, from, tile, start.stops[at], other.stops[at])
+    rules.step_has_one_end(start.town.value, from, tile, start.stops[at], other.stops[at])
   }
 }
 
