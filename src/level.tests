@@ -1,6 +1,4 @@
-import ./catalog { Position }
 import ./chart { chart_columns, chart_rows }
-import ./samples { wander }
 import ./puzzles { puzzles }
 import /test/stroll_model { fastest_round_fault }
 
@@ -48,10 +46,4 @@ test "a canal joins each boat's calls" {
       expect route.all(square => level.chart.ground(square).is_afloat)
     }
   }
-}
-
-// Boats come round again and towpaths run both ways, so any move can be undone, given time.
-test "the carrier is never stranded" (puzzle: Position, picks: [u8; 12]) {
-  plan = wander(Level(puzzles[puzzle]).blank_plan(), picks)
-  expect fastest_finish(plan, plan.end().turn + 60) is not none
 }

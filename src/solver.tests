@@ -1,4 +1,7 @@
-import ./samples { island_town, plan_of }
+import ./catalog { Position }
+import ./level { Level }
+import ./puzzles { puzzles }
+import ./samples { island_town, plan_of, wander }
 import ./town { Boat, Mail }
 
 test "the fastest round waits for a lift" {
@@ -16,4 +19,12 @@ test "a town with no mail is finished on turn 0" {
 
 test "there's no finish from a landing that nothing leaves" {
   expect fastest_finish(Plan(Town { ..island_town(), post_office: 'Z' }), 50) is none
+}
+
+test "it finishes a wandering plan of any of the nine within 60 more turns" (
+  puzzle: Position,
+  picks: [u8; 12],
+) {
+  plan = wander(Level(puzzles[puzzle]).blank_plan(), picks)
+  expect fastest_finish(plan, plan.end().turn + 60) is not none
 }
