@@ -48,6 +48,11 @@ pub fn Desk.is_looking_ahead(self) -> Bool {
   @cursor > @plan.end().turn and not @plan.is_finished()
 }
 
+// The turn on which those waits would end. It's none unless the player is looking ahead.
+pub fn Desk.waits_until(self) -> Turn? {
+  if @is_looking_ahead() { @here().turn } else { none }
+}
+
 // The rules allow the tile at the cursor, and there's still mail to deliver there. Or else it's a
 // wait, and stands for the waits that would finish the round.
 pub spec fn can_place(desk: Desk, tile: Tile) -> Bool {

@@ -6,7 +6,6 @@ import ./grades { Grade }
 import ./number_entry { NumberEntry }
 import ./playback { Playback, beat }
 import ./puzzles { puzzles }
-import ./scene { ticks_per_turn }
 import ./screen/board { board_columns, board_rows }
 import ./screen/look { muted, run, strong, success, warning }
 import ./screen/menu
@@ -168,30 +167,11 @@ fn planning(edit app: App) {
   if ui.is_pressed(:escape) { app.show_menu() }
   if ui.is_pressed(:char('?')) { app.open_help() }
 
-  page(planning_keys, () => {
-    tick = app.desk.cursor * ticks_per_turn
-    board.draw(app.level, app.desk.plan, tick, advice(app), offers_tiles: true)
-  })
-}
-
-fn advice(app: App) -> Run {
-  if app.notice is some(notice) { return run(notice, warning) }
-  here = app.desk.here()
-  if app.desk.tiles_kept() < app.desk.plan.tiles.size {
-    return run("A tile placed now replaces the plan from turn {here.turn} on.")
-  }
-
-  if app.desk.is_looking_ahead() { return run(words.look_ahead(here)) }
-  if app.desk.plan.is_finished() { run(words.ready, success) } else { run(app.level.story) }
+  page(planning_keys, () => board.draw_desk(app.level, app.desk, app.notice))
 }
 
 fn playing(edit app: App, playback: Playback) {
-  page(["Enter:skip|Esc:back to the plan|q:quit"], () => {
-    commentary = words.commentary(app.level, playback.plan, playback.last_stop_index())
-    var frame = board.draw(app.level, playback.plan, playback.tick, run(commentary, strong))
-    board.put_banner(edit frame, words.now_playing(playback.whose))
-    frame
-  })
+  page(["Enter:skip|Esc:back to the plan|q:quit"], () => board.draw_playback(app.level, playback))
 
   if ui.every("playback", beat) { app.advance_playback() }
   if ui.is_pressed(:enter) { app.show_outcome() }
@@ -202,7 +182,7 @@ fn outcome(edit app: App, review: Str) {
   finish = app.desk.plan.end().turn
   target = app.level.target()
   verdict = judge(app.level, app.desk.plan)
-  page([], () => board.draw(app.level, app.desk.plan, finish * ticks_per_turn, run("")))
+  page([], () => board.draw_plan_end(app.level, app.desk.plan))
   ui.dialog("outcome", words.headline(verdict), width: :fixed(dialog_columns), gap: 1, () => {
     if verdict is not :unfinished {
       ui.column(() => {

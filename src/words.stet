@@ -5,11 +5,22 @@ import ./level { Level }
 import ./plan { Plan, changes_hands }
 import ./playback { Whose }
 import ./rules { Stop, Tile }
-import ./town { Town }
+import ./town { Town, Turn }
 import ./verdict { Verdict, is_in_reach, judge, slips_away_at, wrong_turning }
 
 pub const ready = "Everything is delivered. Press Enter to play the round."
 pub const number_range = "The number is from 1 to {last_number}."
+
+pub table now_playing(whose: Whose) -> Str {
+  :own     => "Playing your round"
+  :fastest => "Playing the fastest round"
+}
+
+pub fn only_if_waiting(until: Turn) -> Text { "Only if you wait until turn {until}" }
+
+pub fn replaces_plan(from: Turn) -> Text {
+  "A tile placed now replaces the plan from turn {from} on."
+}
 
 // `here` is where waiting would leave the carrier.
 pub fn look_ahead(here: Stop) -> Text {
@@ -43,11 +54,6 @@ pub fn loss(plans: Int, records: Int) -> Text {
   if plans > 0 { lost.push(plans.with_noun("plan", "plans")) }
   if records > 0 { lost.push(records.with_noun("record", "records")) }
   "You'd lose {lost.join(" and ")}, since nothing is saved."
-}
-
-pub table now_playing(whose: Whose) -> Str {
-  :own     => "Playing your round"
-  :fastest => "Playing the fastest round"
 }
 
 // Tells what happens at this stop of a round that's playing.

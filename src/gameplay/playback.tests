@@ -30,7 +30,7 @@ test "every frame of a round that isn't the fastest shows the player's own plan"
     delivered = deliveries.count(delivery => delivery is some(made) and made <= turn)
     expect screen.contains("{delivered} of {deliveries.size} delivered")
     expect screen.contains(words.commentary(level, plan, at))
-    for row in timetable.draw(plan, turn, level.target()).text().lines() {
+    for row in timetable.draw(plan, turn, level.target(), waits_until: none).text().lines() {
       expect screen.contains(row)
     }
 

@@ -15,7 +15,8 @@ const timetable_columns = label_columns + turns_shown * turn_columns
 // This looks like a landing on the map, but is reversed so that it still shows without color.
 const stop_style = Style { color: paper, background: ink, bold: true, reverse: true }
 
-pub fn draw(plan: Plan, cursor: Turn, target: Turn) -> Frame {
+// In a look ahead, `waits_until` is the turn on which its waits would end.
+pub fn draw(plan: Plan, cursor: Turn, target: Turn, waits_until: Turn?) -> Frame {
   boats = plan.town.boats
   first = max(cursor + turns_shown_ahead + 1 - turns_shown, 0)
   var grid = Frame.new((turns_shown * turn_columns, boats.size + 2))
@@ -24,7 +25,7 @@ pub fn draw(plan: Plan, cursor: Turn, target: Turn) -> Frame {
   }
 
   draw_tiles(edit grid, plan, first)
-  draw_unplaced_waits(edit grid, plan, first, plan.start_of_tile_on(cursor).turn)
+  if waits_until is some(until) { draw_unplaced_waits(edit grid, plan, first, until) }
 
   var frame = Frame.new((timetable_columns, grid.rows))
   frame.put_frame(label_columns, 0, grid)

@@ -1,11 +1,18 @@
 import extra/term_ui as ui
 import /src/catalog { Position }
+import /src/desk { Desk }
 import /src/level { Level }
 import /src/puzzles { puzzles }
-import /src/samples { delivery_turns, island_town, plan_of, wander }
+import /src/samples { delivery_turns, island_town, move_cursor_to, plan_of, wander }
+
+fn draw_at_desk(plan: Plan, cursor: Turn, target: Turn) -> Frame {
+  var desk = Desk(plan)
+  move_cursor_to(edit desk, cursor)
+  draw(plan, cursor, target, desk.waits_until())
+}
 
 fn rows(tiles: [Tile], cursor: Turn, target: Turn = 9) -> List<Text> {
-  draw(plan_of(island_town(), tiles), cursor, target).text().lines().map(line => "{line}")
+  draw_at_desk(plan_of(island_town(), tiles), cursor, target).text().lines().map(line => "{line}")
 }
 
 test "the plan lines up with the loops, and deliveries are checked off" {
@@ -17,7 +24,7 @@ test "the plan lines up with the loops, and deliveries are checked off" {
 }
 
 test "without color, the landings are the only letters in a plan, and all of it that's reversed" {
-  frame = draw(plan_of(island_town(), [:wait, :board(0), :board(1), :board(1)]), 0, 9)
+  frame = draw_at_desk(plan_of(island_town(), [:wait, :board(0), :board(1), :board(1)]), 0, 9)
   expect frame.text().lines()[3] == "@ Plan      A__A 1─► C 2─► D2►C"
   expect ui.highlighted_text(frame).lines()[3].replace(" ", "") == "AACDC"
 }
@@ -44,7 +51,7 @@ test "a tile that ends on the first turn in view still leads up to its stop" {
 }
 
 test "waits that aren't placed are dotted, and their deliveries aren't checked off" {
-  shown = draw(Level(puzzles[2]).blank_plan(), 2, 10).text()
+  shown = draw_at_desk(Level(puzzles[2]).blank_plan(), 2, 10).text()
   expect shown.lines()[4].trim_end() == "@ Plan      A..A..A" and not shown.contains("✓")
   expect rows([:wait], 3)[3].trim_end() == "@ Plan      A__A..A..A"
   expect rows([:wait], 40)[3].trim_end() == "@ Plan     .A{"..A".repeat(14)}"
@@ -59,7 +66,8 @@ test "each boat's row is its loop, with a check mark just where it gets mail" (
   plan = wander(level.blank_plan(), picks)
   deliveries = delivery_turns(plan)
   now = Int(cursor) % (plan.end().turn + 10)
-  shown = draw(plan, now, level.target()).text().lines().map(line => line.pad_end(80).char_list())
+  shown =
+    draw_at_desk(plan, now, level.target()).text().lines().map(line => line.pad_end(80).char_list())
   for at, boat in plan.town.boats {
     var visits = List<Int?>()
     for item, mail in plan.town.mail {
@@ -107,7 +115,7 @@ test "the plan's row has every stop and tile in view, under its own turn" (
   plan = wander(level.blank_plan(), picks)
   now = Int(cursor) % (plan.end().turn + 10)
   first = max(now - 14, 0)
-  shown = draw(plan, now, level.target()).text().lines().map(line => line.pad_end(80))
+  shown = draw_at_desk(plan, now, level.target()).text().lines().map(line => line.pad_end(80))
   whole = unscrolled_row(plan, now).pad_end(3 * first + 69).char_list()
   expect shown[plan.town.boats.size + 1].char_list()[11..] == whole[3 * first..3 * first + 69]
   expect shown[0][11..].replace("[", " ").replace("]", " ").words().map(turn => "{turn}")
