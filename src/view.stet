@@ -1,13 +1,14 @@
 // What the screen shows, and what each key does.
 import extra/term_ui as ui
-import extra/tui { Frame, Run, Style }
+import extra/tui { Frame, Style }
 import ./app { App, is_same_game }
 import ./grades { Grade }
 import ./number_entry { NumberEntry }
 import ./playback { Playback, beat }
 import ./puzzles { puzzles }
 import ./screen/board { board_columns, board_rows }
-import ./screen/look { muted, run, strong, success, warning }
+import ./screen/hints
+import ./screen/look { Row, muted, run, strong, success, warning }
 import ./screen/menu
 import ./town { Turn }
 import ./verdict { judge }
@@ -15,16 +16,6 @@ import ./words
 
 const dialog_columns = 66
 const race_bar_columns = 30
-
-const choosing_keys = [
-  "↑↓:choose|Enter:open|digit:open by number|?:how to play|q:quit",
-  "←→:change a grade's number|e m h:type an Easy, Medium or Hard number",
-]
-
-const planning_keys = [
-  "letter:walk|w:wait|digit:board|←→:time cursor|Enter:play the round",
-  "Backspace:take back|u:undo|x:clear|Esc:puzzles|?:help|q:quit",
-]
 
 // A screen that isn't shown gets no keys or beats, which is what pauses the game. The caller gives
 // the terminal's size because `ui.with_size` lags behind a resize, and would let one beat through.
@@ -55,15 +46,14 @@ fn quit_or_ask(edit app: App) {
 
 fn quitting(edit app: App, has_room: Bool) {
   loss = words.loss(app.plan_count(), app.record_count())
-  keys = key_hints("y:quit|any other key:keep playing")
   if has_room {
     ui.dialog("quit", "Quit?", width: :fixed(dialog_columns), gap: 1, () => {
       ui.text(loss)
-      ui.styled_text(keys)
+      ui.styled_text(hints.quitting)
     })
   } else {
     ui.text("Quit? {loss}")
-    ui.styled_text(keys)
+    ui.styled_text(hints.quitting)
   }
 
   ui.intercept_keys(event => {
@@ -96,7 +86,7 @@ fn ask_for_room() {
 }
 
 fn help(edit app: App) {
-  page(["Esc:back|q:quit"], menu.draw_help)
+  page(hints.help, menu.draw_help)
   if ui.is_pressed(:escape) or ui.is_pressed(:enter) or ui.is_pressed(:char('?')) {
     app.close_help()
   }
@@ -105,7 +95,7 @@ fn help(edit app: App) {
 fn choosing(edit app: App) {
   proved require app.screen is :menu
 
-  page(choosing_keys, () => menu.draw(app))
+  page(hints.choosing, () => menu.draw(app))
   if ui.is_pressed(:up) { app.change_row(-1) }
   if ui.is_pressed(:down) { app.change_row(1) }
   if ui.is_pressed(:left) { app.change_number(-1) }
@@ -126,7 +116,7 @@ fn numbering(edit app: App, entry: NumberEntry) {
   ui.dialog("number", "Which number?", width: :fixed(dialog_columns), gap: 1, () => {
     ui.styled_text([run("{entry.grade.title} {entry.digits}", strong), run("_", muted)])
     if entry.was_refused { ui.styled_text([run(words.number_range, warning)]) }
-    ui.styled_text(key_hints("Enter:open|Backspace:remove a digit|Esc:back|q:quit"))
+    ui.styled_text(hints.numbering)
     for digit in 0..=9 {
       if is_number_typed(digit) { app.add_digit(digit) }
     }
@@ -167,11 +157,11 @@ fn planning(edit app: App) {
   if ui.is_pressed(:escape) { app.show_menu() }
   if ui.is_pressed(:char('?')) { app.open_help() }
 
-  page(planning_keys, () => board.draw_desk(app.level, app.desk, app.notice))
+  page(hints.planning, () => board.draw_desk(app.level, app.desk, app.notice))
 }
 
 fn playing(edit app: App, playback: Playback) {
-  page(["Enter:skip|Esc:back to the plan|q:quit"], () => board.draw_playback(app.level, playback))
+  page(hints.playing, () => board.draw_playback(app.level, playback))
 
   if ui.every("playback", beat) { app.advance_playback() }
   if ui.is_pressed(:enter) { app.show_outcome() }
@@ -197,7 +187,7 @@ fn outcome(edit app: App, review: Str) {
     }
 
     ui.text(review)
-    ui.styled_text(key_hints("Enter:back to the plan|s:show the fastest|n:next puzzle"))
+    ui.styled_text(hints.outcome)
     if ui.is_pressed(:enter) or ui.is_pressed(:escape) { app.show_plan() }
     if is_typed('s') { app.play_fastest() }
     if is_typed('n') { app.move_on() }
@@ -210,25 +200,15 @@ fn race_bar(name: Str, finish: Turn, longest: Turn, style: Style) {
   ui.styled_text([run(name.pad_end(19)), run(bar, style), run(" turn {finish}", strong)])
 }
 
-// Shows a frame in the middle of the terminal, with its keys on the last rows. A row of keys is
-// written as "key:meaning|key:meaning".
-fn page(keys: [Str], draw: fn() -> Frame) {
+// Shows a frame in the middle of the terminal, with its key hints on the last rows.
+fn page(key_hints: [Row], draw: fn() -> Frame) {
   ui.canvas((edit screen) => {
     var frame = draw()
-    for at, row in keys {
-      frame.put_row(0, board_rows - keys.size + at, key_hints(row))
-    }
+    for at, row in key_hints { frame.put_row(0, board_rows - key_hints.size + at, row) }
 
     // Just after the terminal grows, there's one unseen pass in which the canvas is still small.
     left_margin = max(screen.columns - board_columns, 0) / 2
     top_margin = max(screen.rows - board_rows, 0) / 2
     screen.put_frame(left_margin, top_margin, frame)
-  })
-}
-
-fn key_hints(row: Str) -> List<Run> {
-  row.split('|').list().flat_map(hint => {
-    (key, some(meaning)) = hint.cut(':') else panic("{hint} has no meaning")
-    [run(key, strong), run(" {meaning}   ", muted)]
   })
 }
