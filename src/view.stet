@@ -1,21 +1,17 @@
-// What the screen shows, and what each key does.
+// Which screen is shown, and what each key does there. The drawing is in screen/.
 import extra/term_ui as ui
-import extra/tui { Frame, Style }
 import ./app { App, is_same_game }
 import ./grades { Grade }
 import ./number_entry { NumberEntry }
 import ./playback { Playback, beat }
 import ./puzzles { puzzles }
 import ./screen/board { board_columns, board_rows }
+import ./screen/dialogs
 import ./screen/hints
-import ./screen/look { Row, muted, run, strong, success, warning }
 import ./screen/menu
-import ./town { Turn }
+import ./screen/page
 import ./verdict { judge }
 import ./words
-
-const dialog_columns = 66
-const race_bar_columns = 30
 
 // A screen that isn't shown gets no keys or beats, which is what pauses the game. The caller gives
 // the terminal's size because `ui.with_size` lags behind a resize, and would let one beat through.
@@ -28,7 +24,7 @@ pub fn show(edit app: App, columns: Int, rows: Int) {
   has_room = columns >= board_columns and rows >= board_rows
   if app.asks_to_quit { return quitting(edit app, has_room) }
   match app.screen {
-    _ if not has_room => ask_for_room()
+    _ if not has_room => page.ask_for_room()
     _ if app.shows_help => help(edit app)
     :menu => choosing(edit app)
     :numbering(entry) => numbering(edit app, entry)
@@ -45,17 +41,7 @@ fn quit_or_ask(edit app: App) {
 }
 
 fn quitting(edit app: App, has_room: Bool) {
-  loss = words.loss(app.plan_count(), app.record_count())
-  if has_room {
-    ui.dialog("quit", "Quit?", width: :fixed(dialog_columns), gap: 1, () => {
-      ui.text(loss)
-      ui.styled_text(hints.quitting)
-    })
-  } else {
-    ui.text("Quit? {loss}")
-    ui.styled_text(hints.quitting)
-  }
-
+  dialogs.quit(words.loss(app.plan_count(), app.record_count()), has_room)
   ui.intercept_keys(event => {
     match event {
       :key(:char('c'), :ctrl) => return false
@@ -80,13 +66,8 @@ fn is_backspace_pressed() -> Bool {
   ui.is_pressed(:backspace) or ui.is_pressed(:char('h'), mods: :ctrl)
 }
 
-fn ask_for_room() {
-  ui.text("Please make the terminal at least {board_columns} by {board_rows}, or press q to quit.")
-  ui.text("The game is paused.")
-}
-
 fn help(edit app: App) {
-  page(hints.help, menu.draw_help)
+  page.show(hints.help, menu.draw_help)
   if ui.is_pressed(:escape) or ui.is_pressed(:enter) or ui.is_pressed(:char('?')) {
     app.close_help()
   }
@@ -95,7 +76,7 @@ fn help(edit app: App) {
 fn choosing(edit app: App) {
   proved require app.screen is :menu
 
-  page(hints.choosing, () => menu.draw(app))
+  page.show(hints.choosing, () => menu.draw(app))
   if ui.is_pressed(:up) { app.change_row(-1) }
   if ui.is_pressed(:down) { app.change_row(1) }
   if ui.is_pressed(:left) { app.change_number(-1) }
@@ -112,11 +93,8 @@ fn choosing(edit app: App) {
 }
 
 fn numbering(edit app: App, entry: NumberEntry) {
-  page([], () => menu.draw(app))
-  ui.dialog("number", "Which number?", width: :fixed(dialog_columns), gap: 1, () => {
-    ui.styled_text([run("{entry.grade.title} {entry.digits}", strong), run("_", muted)])
-    if entry.was_refused { ui.styled_text([run(words.number_range, warning)]) }
-    ui.styled_text(hints.numbering)
+  page.show([], () => menu.draw(app))
+  dialogs.number(entry, () => {
     for digit in 0..=9 {
       if is_number_typed(digit) { app.add_digit(digit) }
     }
@@ -157,11 +135,11 @@ fn planning(edit app: App) {
   if ui.is_pressed(:escape) { app.show_menu() }
   if ui.is_pressed(:char('?')) { app.open_help() }
 
-  page(hints.planning, () => board.draw_desk(app.level, app.desk, app.notice))
+  page.show(hints.planning, () => board.draw_desk(app.level, app.desk, app.notice))
 }
 
 fn playing(edit app: App, playback: Playback) {
-  page(hints.playing, () => board.draw_playback(app.level, playback))
+  page.show(hints.playing, () => board.draw_playback(app.level, playback))
 
   if ui.every("playback", beat) { app.advance_playback() }
   if ui.is_pressed(:enter) { app.show_outcome() }
@@ -169,46 +147,13 @@ fn playing(edit app: App, playback: Playback) {
 }
 
 fn outcome(edit app: App, review: Str) {
-  finish = app.desk.plan.end().turn
-  target = app.level.target()
+  page.show([], () => board.draw_plan_end(app.level, app.desk.plan))
   verdict = judge(app.level, app.desk.plan)
-  page([], () => board.draw_plan_end(app.level, app.desk.plan))
-  ui.dialog("outcome", words.headline(verdict), width: :fixed(dialog_columns), gap: 1, () => {
-    if verdict is not :unfinished {
-      ui.column(() => {
-        race_bar(
-          "Your round",
-          finish,
-          finish,
-          if verdict is :on_target { success } else { warning },
-        )
-        race_bar("Earliest possible", target, finish, success)
-      })
-    }
-
-    ui.text(review)
-    ui.styled_text(hints.outcome)
+  (finish, target) = (app.desk.plan.end().turn, app.level.target())
+  dialogs.outcome(verdict, finish, target, review, () => {
     if ui.is_pressed(:enter) or ui.is_pressed(:escape) { app.show_plan() }
     if is_typed('s') { app.play_fastest() }
     if is_typed('n') { app.move_on() }
     if is_typed('q') { quit_or_ask(edit app) }
-  })
-}
-
-fn race_bar(name: Str, finish: Turn, longest: Turn, style: Style) {
-  bar = "━".repeat((finish * race_bar_columns).ceil_div(longest))
-  ui.styled_text([run(name.pad_end(19)), run(bar, style), run(" turn {finish}", strong)])
-}
-
-// Shows a frame in the middle of the terminal, with its key hints on the last rows.
-fn page(key_hints: [Row], draw: fn() -> Frame) {
-  ui.canvas((edit screen) => {
-    var frame = draw()
-    for at, row in key_hints { frame.put_row(0, board_rows - key_hints.size + at, row) }
-
-    // Just after the terminal grows, there's one unseen pass in which the canvas is still small.
-    left_margin = max(screen.columns - board_columns, 0) / 2
-    top_margin = max(screen.rows - board_rows, 0) / 2
-    screen.put_frame(left_margin, top_margin, frame)
   })
 }

@@ -1,4 +1,5 @@
-// What the game says to the player.
+// What the game says to the player as they play. Titles, labels, key hints and the help page are
+// with their drawing, in screen/.
 import ./desk { Refusal }
 import ./grades { last_number }
 import ./level { Level }
@@ -9,6 +10,7 @@ import ./town { Town, Turn }
 import ./verdict { Verdict, is_in_reach, judge, slips_away_at, wrong_turning }
 
 pub const ready = "Everything is delivered. Press Enter to play the round."
+pub const paused = "The game is paused."
 pub const number_range = "The number is from 1 to {last_number}."
 
 pub table now_playing(whose: Whose) -> Str {
@@ -45,6 +47,10 @@ pub fn refusal(level: Level, here: Stop, tile: Tile, why: Refusal) -> Text {
       "{level.town.boats[boat].name} isn't at the {landing} with you on turn {here.turn}."
     :wait => panic("waiting is always allowed")
   }
+}
+
+pub fn needs_room(columns: Int, rows: Int) -> Text {
+  "Please make the terminal at least {columns} by {rows}, or press q to quit."
 }
 
 pub fn loss(plans: Int, records: Int) -> Text {
