@@ -1,16 +1,12 @@
-// Which screen is shown, and what each key does there. The drawing is in screen/.
+// What each key does, on each screen. The drawing is in screen/.
 import extra/term_ui as ui
 import ./app { App, is_same_game }
 import ./grades { Grade }
-import ./number_entry { NumberEntry }
-import ./playback { Playback, beat }
+import ./playback { beat }
 import ./puzzles { puzzles }
 import ./screen/board { board_columns, board_rows }
 import ./screen/dialogs
-import ./screen/hints
-import ./screen/menu
 import ./screen/page
-import ./verdict { judge }
 import ./words
 
 // A screen that isn't shown gets no keys or beats, which is what pauses the game. The caller gives
@@ -23,17 +19,14 @@ pub fn show(edit app: App, columns: Int, rows: Int) {
 
   has_room = columns >= board_columns and rows >= board_rows
   if app.asks_to_quit { return quitting(edit app, has_room) }
-  match app.screen {
-    _ if not has_room => page.ask_for_room()
-    _ if app.shows_help => help(edit app)
-    :menu => choosing(edit app)
-    :numbering(entry) => numbering(edit app, entry)
-    :planning => planning(edit app)
-    :playing(playback) => playing(edit app, playback)
-    :outcome(review) => outcome(edit app, review)
-  }
 
-  if is_typed('q') { quit_or_ask(edit app) }
+  // term_ui runs the view again after each key, so drawing first leaves nothing stale.
+  if has_room { page.draw(app) } else { page.ask_for_room() }
+  dialog = if has_room { dialogs.open_in(app) } else { none }
+  dialogs.draw(dialog, () => {
+    if has_room { read_keys(edit app) }
+    if is_typed('q') { quit_or_ask(edit app) }
+  })
 }
 
 fn quit_or_ask(edit app: App) {
@@ -41,10 +34,10 @@ fn quit_or_ask(edit app: App) {
 }
 
 fn quitting(edit app: App, has_room: Bool) {
-  dialogs.quit(words.loss(app.plan_count(), app.record_count()), has_room)
+  dialogs.draw_quit_question(words.loss(app.plan_count(), app.record_count()), has_room)
   ui.intercept_keys(event => {
     match event {
-      :key(:char('c'), :ctrl) => return false
+      :key(:char('c'), :ctrl) => return false  // term_ui ends the program.
       :key(:char('y' | 'Y'), :plain) => ui.quit()
       :key(_, _) => app.keep_playing()
       else => return false
@@ -54,20 +47,18 @@ fn quitting(edit app: App, has_room: Bool) {
   })
 }
 
-// Landings are shown in capitals, so a letter works in either case.
-fn is_typed(letter: Char) -> Bool {
-  ui.is_pressed(:char(letter.lower_ascii())) or ui.is_pressed(:char(letter.upper_ascii()))
-}
-
-fn is_number_typed(number: Size) -> Bool { ui.is_pressed(:char(Char("0123456789"[number]))) }
-
-// Some terminals send Ctrl-H for Backspace.
-fn is_backspace_pressed() -> Bool {
-  ui.is_pressed(:backspace) or ui.is_pressed(:char('h'), mods: :ctrl)
+fn read_keys(edit app: App) {
+  match app.screen {
+    _ if app.shows_help => help(edit app)
+    :menu => choosing(edit app)
+    :numbering(_) => numbering(edit app)
+    :planning => planning(edit app)
+    :playing(_) => playing(edit app)
+    :outcome(_) => outcome(edit app)
+  }
 }
 
 fn help(edit app: App) {
-  page.show(hints.help, menu.draw_help)
   if ui.is_pressed(:escape) or ui.is_pressed(:enter) or ui.is_pressed(:char('?')) {
     app.close_help()
   }
@@ -76,7 +67,6 @@ fn help(edit app: App) {
 fn choosing(edit app: App) {
   proved require app.screen is :menu
 
-  page.show(hints.choosing, () => menu.draw(app))
   if ui.is_pressed(:up) { app.change_row(-1) }
   if ui.is_pressed(:down) { app.change_row(1) }
   if ui.is_pressed(:left) { app.change_number(-1) }
@@ -92,24 +82,20 @@ fn choosing(edit app: App) {
   }
 }
 
-fn numbering(edit app: App, entry: NumberEntry) {
-  page.show([], () => menu.draw(app))
-  dialogs.number(entry, () => {
-    for digit in 0..=9 {
-      if is_number_typed(digit) { app.add_digit(digit) }
-    }
+fn numbering(edit app: App) {
+  for digit in 0..=9 {
+    if is_number_typed(digit) { app.add_digit(digit) }
+  }
 
-    ui.on_event(event => {
-      :paste(text) = event else return false
-      app.paste_number(text)
-      true
-    })
-
-    if is_backspace_pressed() { app.remove_digit() }
-    if ui.is_pressed(:enter) { app.open_typed_number() }
-    if ui.is_pressed(:escape) { app.show_menu() }
-    if is_typed('q') { quit_or_ask(edit app) }
+  ui.on_event(event => {
+    :paste(text) = event else return false
+    app.paste_number(text)
+    true
   })
+
+  if is_backspace_pressed() { app.remove_digit() }
+  if ui.is_pressed(:enter) { app.open_typed_number() }
+  if ui.is_pressed(:escape) { app.show_menu() }
 }
 
 fn planning(edit app: App) {
@@ -134,26 +120,28 @@ fn planning(edit app: App) {
   if ui.is_pressed(:enter) { app.play_round() }
   if ui.is_pressed(:escape) { app.show_menu() }
   if ui.is_pressed(:char('?')) { app.open_help() }
-
-  page.show(hints.planning, () => board.draw_desk(app.level, app.desk, app.notice))
 }
 
-fn playing(edit app: App, playback: Playback) {
-  page.show(hints.playing, () => board.draw_playback(app.level, playback))
-
+fn playing(edit app: App) {
   if ui.every("playback", beat) { app.advance_playback() }
   if ui.is_pressed(:enter) { app.show_outcome() }
   if ui.is_pressed(:escape) { app.show_plan() }
 }
 
-fn outcome(edit app: App, review: Str) {
-  page.show([], () => board.draw_plan_end(app.level, app.desk.plan))
-  verdict = judge(app.level, app.desk.plan)
-  (finish, target) = (app.desk.plan.end().turn, app.level.target())
-  dialogs.outcome(verdict, finish, target, review, () => {
-    if ui.is_pressed(:enter) or ui.is_pressed(:escape) { app.show_plan() }
-    if is_typed('s') { app.play_fastest() }
-    if is_typed('n') { app.move_on() }
-    if is_typed('q') { quit_or_ask(edit app) }
-  })
+fn outcome(edit app: App) {
+  if ui.is_pressed(:enter) or ui.is_pressed(:escape) { app.show_plan() }
+  if is_typed('s') { app.play_fastest() }
+  if is_typed('n') { app.move_on() }
+}
+
+// Landings are shown in capitals, so a letter works in either case.
+fn is_typed(letter: Char) -> Bool {
+  ui.is_pressed(:char(letter.lower_ascii())) or ui.is_pressed(:char(letter.upper_ascii()))
+}
+
+fn is_number_typed(number: Size) -> Bool { ui.is_pressed(:char(Char("0123456789"[number]))) }
+
+// Some terminals send Ctrl-H for Backspace.
+fn is_backspace_pressed() -> Bool {
+  ui.is_pressed(:backspace) or ui.is_pressed(:char('h'), mods: :ctrl)
 }

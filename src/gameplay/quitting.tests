@@ -1,6 +1,6 @@
 // When q asks first, and how the question is answered.
 import ./keys { enter, esc, paste, right }
-import ./player { Player }
+import ./player { Cover, Player, Showing, player_at }
 
 // Returns what q says would be lost after these keys, or none if it quits at once.
 fn loss_after(keys: Str) -> Text? {
@@ -56,4 +56,10 @@ test "the question is asked and answered in a small terminal" {
   _ = player.resize(60, 20)
   _ = player.press("qy")
   expect player.session.has_quit()
+}
+
+test "q asks in either case on every screen, even in a dialog, and Ctrl-Q doesn't" {
+  var player = player_at(each(Showing.all), each(Cover.nothing, Cover.pause))
+  expect not player.press("\x11").contains("Quit?")
+  expect player.press(each("q", "Q")).contains("Quit?") and not player.session.has_quit()
 }

@@ -1,12 +1,26 @@
-// Fits the game's 80 by 24 to the terminal.
+// Draws the screen that the game is on, apart from any dialog in front of it.
 import extra/term_ui as ui
 import extra/tui { Frame }
+import /src/app { App }
 import /src/words
 import ./board { board_columns, board_rows }
+import ./hints
 import ./look { Row }
+import ./menu
+
+pub fn draw(app: App) {
+  match app.screen {
+    _ if app.shows_help => center(hints.help, menu.draw_help)
+    :menu => center(hints.choosing, () => menu.draw(app))
+    :numbering(_) => center([], () => menu.draw(app))
+    :planning => center(hints.planning, () => board.draw_desk(app.level, app.desk, app.notice))
+    :playing(playback) => center(hints.playing, () => board.draw_playback(app.level, playback))
+    :outcome(_) => center([], () => board.draw_plan_end(app.level, app.desk.plan))
+  }
+}
 
 // Shows a frame in the middle of the terminal, with its key hints on the last rows.
-pub fn show(key_hints: [Row], draw: fn() -> Frame) {
+fn center(key_hints: [Row], draw: fn() -> Frame) {
   ui.canvas((edit screen) => {
     var frame = draw()
     for at, row in key_hints { frame.put_row(0, board_rows - key_hints.size + at, row) }
