@@ -19,7 +19,6 @@
 ## Other rules
 
 ### The round
-- The round starts at landing A on turn 0, with every parcel in the bag.
 - A reply is collected as its original is delivered, and can be delivered on that same turn.
 - Handing over mail and changing boats take no time. Nothing changes hands between landings, even with the boat that I'm riding.
 - Boarding a boat that stays moored for the next turn is the same as waiting.
@@ -27,7 +26,7 @@
 - The round ends with the last delivery, and no tile can be placed after it. I needn't go home.
 
 ### Planning
-- Backspace removes the waits that a look ahead added one at a time.
+- The waits that a look ahead added are separate tiles, so Backspace takes them back one at a time.
 - If waiting alone would finish the round by the cursor's turn, a wait adds just the waits that finish it, and walking and boarding are refused for that reason.
 - A refusal to board a boat that isn't there, or to walk to where I already am, names the turn on which the tile would start, as in "You're already at the Abbey on turn 0."
 
@@ -41,7 +40,6 @@
 ### Strolls in the fastest round
 - A stroll becomes one wait for each turn that it took. One that the mail depends on stays, even where some other round has none.
 - Strolls are taken from the start of the round: the one that starts first, and of those the longest. One is passed over only if waiting would leave mail undelivered, whichever later strolls became waits too. Shorter strolls inside it, and those that overlap it, are then taken in the same way.
-- A stroll is leaving a landing on foot and walking back to it, with no boat boarded in between.
 
 ### Graded puzzles
 - A grade's numbers take the four maps in turn. Past number 100, a puzzle may repeat an earlier one.
@@ -53,5 +51,5 @@
 - A paste is refused if it has no digit, or has any blank but spaces, tabs, CRs and LFs, such as a no-break space. Only 0 to 9 count as digits.
 
 ### Quitting
-- `q` works on every screen, and in a terminal that's too small. If no puzzle has a tile in its plan, or a record, it quits at once, even if a cleared plan could be undone.
+- `q` works on every screen, and in a terminal that's too small, where keys do nothing but quit. If no puzzle has a tile in its plan, or a record, it quits at once, even if a cleared plan could be undone.
 - The question says how many plans and records would be lost. `Y` quits as `y` does. Any other key but Ctrl-C, even `q` or Ctrl-Z, closes it and does nothing else.

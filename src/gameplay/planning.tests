@@ -5,6 +5,8 @@ import ./keys { backspace, end, enter, home, keys_for, left, right }
 import ./player { Player, player_in, screen_after }
 import ./reading { plan_row }
 
+const readme: Str = embed "../../README.md"
+
 test "letters walk, digits board and space waits" {
   expect screen_after(each("1b1 ", "1B1w")).contains("A »»» B 1─► C__C")
 }
@@ -72,4 +74,8 @@ test "a larger terminal has the same text, in its middle" {
   indented =
     screen_after("1b1").lines().map(row => if row == "" { "" } else { " ".repeat(10) + row })
   expect player.press("1b1").trim_end() == "\n\n\n{indented.join("\n")}"
+}
+
+test "the screen in README.md is the one that its keys give" {
+  expect readme.contains("```\n{screen_after("{enter}b1w")}\n```")
 }
